@@ -1,0 +1,17 @@
+// Places and directions on a village's map. x grows to the east, and y to the south.
+
+pub data Cell { x: Int, y: Int }
+
+// The cases go clockwise, an eighth of a turn apart.
+pub table Heading | dx: Int | dy: Int {
+  east            | 1       | 0
+  southeast       | 1       | 1
+  south           | 0       | 1
+  southwest       | -1      | 1
+  west            | -1      | 0
+  northwest       | -1      | -1
+  north           | 0       | -1
+  northeast       | 1       | -1
+}
+
+pub fn Cell.step(self, heading: Heading) -> Cell { Cell { x: @x + heading.dx, y: @y + heading.dy } }

@@ -1,0 +1,13 @@
+// A Session runs the view with no terminal.
+import ./villages
+
+fn screen_after(keys: Str) -> Text {
+  var haul = Haul.new(villages.all[0]), session = ui.Session.new((80, 24))
+  session.send_keys(keys)
+  session.render((edit provider) => with ui.View = edit provider { show(edit haul) }).text()
+}
+
+test "the arrows and hjkl both walk" {
+  expect screen_after("\x1b[C\x1b[B\x1b[D\x1b[A\x1b[A") == screen_after("ljhkk")
+  expect screen_after("ll").contains("Foundry Green, 2 min")
+}
