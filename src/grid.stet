@@ -15,3 +15,10 @@ pub table Heading | dx: Int | dy: Int {
 }
 
 pub fn Cell.step(self, heading: Heading) -> Cell { Cell { x: @x + heading.dx, y: @y + heading.dy } }
+
+// Turns clockwise, or the other way if `eighths` is negative.
+pub fn Heading.turned(self, eighths: Int) -> Heading {
+  Heading.all[(Int(self) + eighths).floor_mod(8)]
+}
+
+pub fn Heading.is_diagonal(self) -> Bool { @dx != 0 and @dy != 0 }

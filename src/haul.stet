@@ -1,33 +1,122 @@
 // One haul through one village: where everything is, and what the player may do about it.
 import ./grid { Cell, Heading }
+import ./sledge { Sledge, Way }
 import ./village { Village }
 
-pub type Action = walk(Heading)
+const heave_minutes = 2
+
+pub type Action = walk(Heading) | lift_or_lay | heave(Way)
 
 // Why an action can't be done. A refused action changes nothing and takes no time.
-pub type Refusal = no_way_through
+pub type Refusal =
+  | no_way_through
+  | no_log_here
+  | cell_taken
+  | wall_in_the_way
+  | grounded     // It hasn't enough rollers now.
+  | needs_a_log  // It wouldn't have enough after the move.
+  | over
+
+pub data Log { cell: Cell }
 
 pub type Haul {
   pub readonly village: Frozen<Village>,
+  pub readonly sledge: Sledge,
   pub readonly player: Cell,
+  pub readonly is_carrying: Bool = false,
+  // The loose logs, which are neither carried nor under the sledge.
+  pub readonly logs: List<Log>,
   pub readonly minutes: Int = 0,
 }
 
 pub fn Haul.new(village: Village) -> Haul {
   [player] = village.cells_marked('@') else panic("a plan needs one player")
-  Haul { village: Frozen.of(village), player }
+  [bell] = village.cells_marked('B') else panic("a plan needs one bell")
+  Haul {
+    village: Frozen.of(village),
+    sledge: Sledge.new(bell),
+    player,
+    logs: village.cells_marked('o').map(cell => Log { cell }),
+  }
+}
+
+pub fn Haul.is_home(self) -> Bool { @village.ground(@sledge.bell().cell) is :tower_floor }
+
+pub fn Haul.rollers_needed(self) -> Int { @village.ground(@sledge.bell().cell).rollers }
+pub fn Haul.has_enough_rollers(self) -> Bool { @sledge.roller_count() >= @rollers_needed() }
+
+fn Haul.find_log(self, cell: Cell) -> Size? { @logs.find_where(log => log.cell == cell) }
+
+pub fn Haul.is_walkable(self, cell: Cell) -> Bool {
+  not @village.ground(cell).is_solid and not @sledge.covers(cell)
 }
 
 pub fn Haul.act(edit self, action: Action) {
-  match action {
+  if @is_home() { fail Refusal.over }
+  minutes = match action {
     :walk(heading) => @walk(heading)
+    :lift_or_lay => @lift_or_lay()
+    :heave(way) => @heave(way)
   }
 
-  @minutes += 1
+  @minutes += minutes
 }
 
-fn Haul.walk(edit self, heading: Heading) {
+// Each action returns the minutes that it took.
+
+fn Haul.walk(edit self, heading: Heading) -> Int {
   next = @player.step(heading)
-  if @village.ground(next).is_solid { fail Refusal.no_way_through }
+  if not @is_walkable(next) { fail Refusal.no_way_through }
   @player = next
+  @village.ground(next).walk_minutes
+}
+
+fn Haul.lift_or_lay(edit self) -> Int {
+  if @is_carrying {
+    if @find_log(@player) is not none { fail Refusal.cell_taken }
+    @logs.push(Log { cell: @player })
+  } else {
+    _ = @logs.remove(@find_log(@player) else fail Refusal.no_log_here)
+  }
+
+  @is_carrying = not @is_carrying
+  1
+}
+
+// The founder won't lever the sledge off its rollers, since it's slow work to get it back on.
+fn Haul.heave(edit self, way: Way) -> Int {
+  next = @sledge.next_cell(way) else fail Refusal.wall_in_the_way
+  if @village.ground(next).is_solid { fail Refusal.wall_in_the_way }
+  if not @has_enough_rollers() { fail Refusal.grounded }
+  var moved = copy self
+  moved.roll(way)
+  if not moved.has_enough_rollers() { fail Refusal.needs_a_log }
+  self = moved
+  heave_minutes
+}
+
+// Moves the sledge one cell, onto any log that lies there. The way has to be clear.
+fn Haul.roll(edit self, way: Way) {
+  next = @sledge.next_cell(way) else panic("the way isn't clear")
+  left = if way is :forward { @sledge.tail() } else { @sledge.nose() }
+  met = @find_log(next)
+  if met is some(index) { _ = @logs.remove(index) }
+  dropped = match way {
+    :forward => @sledge.advance(@sledge.nose().heading, met is not none)
+    :back => @sledge.retreat(met is not none)
+  }
+
+  if dropped is some(stretch) { @logs.push(Log { cell: stretch.cell }) }
+
+  // With no room to step aside, the player scrambles over the sledge.
+  if @player == next {
+    @player = @room_beside(next, @sledge.bell().heading) else left.cell
+  }
+}
+
+// A cell next to this one, out of the line of travel if possible.
+fn Haul.room_beside(self, cell: Cell, travel: Heading) -> Cell? {
+  sides = [-2, 2, -1, 1, -3, 3, 0, 4].map(eighths => travel.turned(eighths))
+  side = try sides.first_where(side => not side.is_diagonal() and @is_walkable(cell.step(side)))
+  cell.step(side)
 }

@@ -1,6 +1,6 @@
 // Draws the village from above. A cell is two columns wide, so that it looks square.
 import extra/tui { Frame, Style }
-import ./grid { Cell }
+import ./grid { Cell, Heading }
 import ./haul { Haul }
 import ./village { Ground, Village, height, width }
 
@@ -10,6 +10,7 @@ data Tile { text: Str, ink: u8, paper: u8 }
 table ground_tile(ground: Ground) -> Tile {
   :lane        => Tile { text: "  ", ink: 95, paper: 180 }
   :grass       => Tile { text: ", ", ink: 71, paper: 65 }
+  :mud         => Tile { text: "~~", ink: 137, paper: 58 }
   :tower_floor => Tile { text: "++", ink: 130, paper: 230 }
   :house       => Tile { text: "▒▒", ink: 131, paper: 88 }
   :church      => Tile { text: "▓▓", ink: 248, paper: 240 }
@@ -18,6 +19,20 @@ table ground_tile(ground: Ground) -> Tile {
   :tree        => Tile { text: "♣♣", ink: 120, paper: 22 }
 }
 
+table arrow(heading: Heading) -> Str {
+  :east      => "→"
+  :southeast => "↘"
+  :south     => "↓"
+  :southwest => "↙"
+  :west      => "←"
+  :northwest => "↖"
+  :north     => "↑"
+  :northeast => "↗"
+}
+
+const timber = 52
+const bronze = 220
+
 pub fn draw(edit frame: Frame, haul: Haul) {
   for y in 0..height {
     for x in 0..width {
@@ -25,7 +40,27 @@ pub fn draw(edit frame: Frame, haul: Haul) {
     }
   }
 
-  put(edit frame, haul.player, Tile { text: "@ ", ink: 231, paper: 19 })
+  for log in haul.logs { put_on_ground(edit frame, haul, log.cell, "┃ ", timber) }
+  draw_sledge(edit frame, haul)
+  draw_player(edit frame, haul)
+}
+
+fn draw_sledge(edit frame: Frame, haul: Haul) {
+  nose = haul.sledge.nose()
+  put(edit frame, haul.sledge.tail().cell, Tile { text: "▪▪", ink: 180, paper: timber })
+  put(edit frame, haul.sledge.bell().cell, Tile { text: "▟▙", ink: bronze, paper: timber })
+  put(edit frame, nose.cell, Tile { text: "{arrow(nose.heading)} ", ink: 231, paper: timber })
+}
+
+// The player's second column shows what's underfoot, and the color shows whether they're laden.
+fn draw_player(edit frame: Frame, haul: Haul) {
+  underfoot = if haul.logs.any(log => log.cell == haul.player) { "┃" } else { " " }
+  paper: u8 = if haul.is_carrying { 90 } else { 19 }
+  put(edit frame, haul.player, Tile { text: "@{underfoot}", ink: 231, paper })
+}
+
+fn put_on_ground(edit frame: Frame, haul: Haul, cell: Cell, text: Str, ink: u8) {
+  put(edit frame, cell, Tile { text, ink, paper: ground_tile(haul.village.ground(cell)).paper })
 }
 
 fn put(edit frame: Frame, cell: Cell, tile: Tile) {

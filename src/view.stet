@@ -10,6 +10,9 @@ table action_for(key: Key) -> Action? {
   :down or :char('j')  => :walk(:south)
   :left or :char('h')  => :walk(:west)
   :right or :char('l') => :walk(:east)
+  :char(' ')           => :lift_or_lay
+  :enter               => :heave(:forward)
+  :char('b')           => :heave(:back)
   else                 => none
 }
 

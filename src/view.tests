@@ -11,3 +11,8 @@ test "the arrows and hjkl both walk" {
   expect screen_after("\x1b[C\x1b[B\x1b[D\x1b[A\x1b[A") == screen_after("ljhkk")
   expect screen_after("ll").contains("Foundry Green, 2 min")
 }
+
+test "Enter heaves, and a roller drops out behind" {
+  expect screen_after("").contains("▪▪▟▙→")
+  expect screen_after("\r\r").contains("┃ ▪▪▟▙→")
+}

@@ -5,26 +5,28 @@ import ./grid { Cell }
 pub const width = 40
 pub const height = 14
 
-// `mark` stands for the ground in a village's plan.
-pub table Ground | mark: u8 | is_solid: Bool {
-  lane           | '.'      | false
-  grass          | ','      | false
-  tower_floor    | 'X'      | false
-  house          | '#'      | true
-  church         | 'C'      | true
-  hedge          | '%'      | true
-  water          | 'w'      | true
-  tree           | 'T'      | true
+// `mark` stands for the ground in a village's plan. `rollers` is how many the sledge needs while
+// the bell is over it.
+pub table Ground | mark: u8 | is_solid: Bool | rollers: Int | walk_minutes: Int {
+  lane           | '.'      | false          | 2            | 1
+  grass          | ','      | false          | 3            | 1
+  mud            | '~'      | false          | 4            | 2
+  tower_floor    | 'X'      | false          | 2            | 1
+  house          | '#'      | true           | 2            | 1
+  church         | 'C'      | true           | 2            | 1
+  hedge          | '%'      | true           | 2            | 1
+  water          | 'w'      | true           | 2            | 1
+  tree           | 'T'      | true           | 2            | 1
 }
 
 // A plan has a row of marks for each row of the map. Besides the ground's marks it has @ for the
-// player, who starts in a lane.
+// player, B for the bell and o for a loose log, which all start in a lane.
 pub data Village { name: Text, plan: List<Text> }
 
 // A hedge runs all around the map.
 pub fn Village.ground(self, cell: Cell) -> Ground {
   mark = @plan.get(cell.y)?.get(cell.x) else return :hedge
-  if mark == '@' { return :lane }
+  if mark is '@' | 'B' | 'o' { return :lane }
   Ground.all.first_where(ground => ground.mark == mark) else panic("a plan has an unknown mark")
 }
 

@@ -13,8 +13,8 @@ pub const all: List<Village> = [
       ",,,######,,####,,,,........XXCCCCCCC,,,,",
       ",,,######,,,,,,,,,.........XXCCCCCCC,,,,",
       ",,,######,,,,,,,,.....,,,,,,,CCC,,,,,,,,",
-      ",,,......@...........,,,,,,,,,,,,,,,T,,,",
-      ",,,.................,,,,####,,,,,,,,,,,,",
+      ",,,.o.o..@...........,,,,,,,,,,,,,,,T,,,",
+      ",,,...B.............,,,,####,,,,,,,,,,,,",
       ",,,................,,,,,####,,,wwww,,,,,",
       ",,,,,,,,,,%%%%%%%,,,,T,,,,,,,,wwwwww,,,,",
       ",T,,,,,,,,,,,,,,,,,,,,,,,,,,,,,wwww,,,T,",
