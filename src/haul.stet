@@ -1,23 +1,31 @@
 // One haul through one village: where everything is, and what the player may do about it.
 import ./grid { Cell, Heading }
-import ./sledge { Sledge, Way }
+import ./log { Log, square_to }
+import ./sledge { Sledge, Stretch, Way }
 import ./village { Village }
 
 const heave_minutes = 2
+const course_length = 9
 
-pub type Action = walk(Heading) | lift_or_lay | heave(Way)
+pub type Action = walk(Heading) | lift_or_lay | turn_log(Turn) | heave(Way)
+
+pub table Turn | eighths: Int {
+  left         | -1
+  right        | 1
+}
+
+// What can stand in the sledge's way.
+pub type Obstacle = wall | log_end_on
 
 // Why an action can't be done. A refused action changes nothing and takes no time.
 pub type Refusal =
   | no_way_through
   | no_log_here
   | cell_taken
-  | wall_in_the_way
+  | blocked(Obstacle)
   | grounded     // It hasn't enough rollers now.
   | needs_a_log  // It wouldn't have enough after the move.
   | over
-
-pub data Log { cell: Cell }
 
 pub type Haul {
   pub readonly village: Frozen<Village>,
@@ -36,7 +44,7 @@ pub fn Haul.new(village: Village) -> Haul {
     village: Frozen.of(village),
     sledge: Sledge.new(bell),
     player,
-    logs: village.cells_marked('o').map(cell => Log { cell }),
+    logs: village.cells_marked('o').map(cell => Log { cell, angle: :upright }),
   }
 }
 
@@ -47,8 +55,36 @@ pub fn Haul.has_enough_rollers(self) -> Bool { @sledge.roller_count() >= @roller
 
 fn Haul.find_log(self, cell: Cell) -> Size? { @logs.find_where(log => log.cell == cell) }
 
+pub fn Haul.log_at(self, cell: Cell) -> Log? { @logs[try @find_log(cell)] }
+
 pub fn Haul.is_walkable(self, cell: Cell) -> Bool {
   not @village.ground(cell).is_solid and not @sledge.covers(cell)
+}
+
+pub fn Haul.obstacle(self, way: Way) -> Obstacle? {
+  next = @sledge.next_cell(way) else return :wall
+  if @village.ground(next).is_solid { return :wall }
+  leading = if way is :forward { @sledge.nose() } else { @sledge.tail() }
+  if @heading_over(next, leading.heading) is none { :log_end_on } else { none }
+}
+
+// Where the sledge would point after entering this cell, or none if a log lies end on there.
+fn Haul.heading_over(self, cell: Cell, heading: Heading) -> Heading? {
+  if @log_at(cell) is some(log) { log.angle.steer(heading) } else { heading }
+}
+
+// The next few cells that the nose would enter, as the logs now lie.
+pub fn Haul.course(self) -> List<Stretch> {
+  var course = List<Stretch>(), last = @sledge.nose()
+  while course.size < course_length {
+    cell = last.cell.step(last.heading)
+    if @village.ground(cell).is_solid { break }
+    heading = @heading_over(cell, last.heading) else break
+    last = Stretch { cell, heading }
+    course.push(last)
+  }
+
+  course
 }
 
 pub fn Haul.act(edit self, action: Action) {
@@ -56,6 +92,7 @@ pub fn Haul.act(edit self, action: Action) {
   minutes = match action {
     :walk(heading) => @walk(heading)
     :lift_or_lay => @lift_or_lay()
+    :turn_log(turn) => @turn_log(turn)
     :heave(way) => @heave(way)
   }
 
@@ -74,7 +111,8 @@ fn Haul.walk(edit self, heading: Heading) -> Int {
 fn Haul.lift_or_lay(edit self) -> Int {
   if @is_carrying {
     if @find_log(@player) is not none { fail Refusal.cell_taken }
-    @logs.push(Log { cell: @player })
+    passing = @course().first_where(stretch => stretch.cell == @player) else @sledge.nose()
+    @logs.push(Log { cell: @player, angle: square_to(passing.heading) })
   } else {
     _ = @logs.remove(@find_log(@player) else fail Refusal.no_log_here)
   }
@@ -83,10 +121,15 @@ fn Haul.lift_or_lay(edit self) -> Int {
   1
 }
 
+fn Haul.turn_log(edit self, turn: Turn) -> Int {
+  edit log = @logs[@find_log(@player) else fail Refusal.no_log_here]
+  log.angle = log.angle.turned(turn.eighths)
+  1
+}
+
 // The founder won't lever the sledge off its rollers, since it's slow work to get it back on.
 fn Haul.heave(edit self, way: Way) -> Int {
-  next = @sledge.next_cell(way) else fail Refusal.wall_in_the_way
-  if @village.ground(next).is_solid { fail Refusal.wall_in_the_way }
+  if @obstacle(way) is some(obstacle) { fail Refusal.blocked(obstacle) }
   if not @has_enough_rollers() { fail Refusal.grounded }
   var moved = copy self
   moved.roll(way)
@@ -100,13 +143,18 @@ fn Haul.roll(edit self, way: Way) {
   next = @sledge.next_cell(way) else panic("the way isn't clear")
   left = if way is :forward { @sledge.tail() } else { @sledge.nose() }
   met = @find_log(next)
-  if met is some(index) { _ = @logs.remove(index) }
   dropped = match way {
-    :forward => @sledge.advance(@sledge.nose().heading, met is not none)
+    :forward => {
+      heading = @heading_over(next, @sledge.nose().heading) else panic("the way isn't clear")
+      @sledge.advance(heading, met is not none)
+    }
     :back => @sledge.retreat(met is not none)
   }
 
-  if dropped is some(stretch) { @logs.push(Log { cell: stretch.cell }) }
+  if met is some(index) { _ = @logs.remove(index) }
+  if dropped is some(stretch) {
+    @logs.push(Log { cell: stretch.cell, angle: square_to(stretch.heading) })
+  }
 
   // With no room to step aside, the player scrambles over the sledge.
   if @player == next {

@@ -45,9 +45,9 @@ test "the bell needs three rollers over grass, and four over mud" {
 
 test "the sledge stops at a wall, and backs up as far as it came" {
   var haul = haul_on(["@....", ".B..#"])
-  expect play(edit haul, ">>") fails :wall_in_the_way
+  expect play(edit haul, ">>") fails :blocked(:wall)
   expect haul.sledge.bell().cell == at(2, 1)
-  expect play(edit haul, "<<") fails :wall_in_the_way
+  expect play(edit haul, "<<") fails :blocked(:wall)
   expect haul.sledge == Sledge.new(at(1, 1))
 }
 
@@ -57,4 +57,32 @@ test "in a narrow lane the player backs away from the sledge, and at its end cli
   expect haul.player == at(4, 0)
   play(edit haul, ">")
   expect haul.player == at(1, 0)
+}
+
+test "two angled logs take the sledge round a corner, on the course that was shown" {
+  var haul = haul_on([".B.o@.", "....o.", "......", "......"])
+  play(edit haul, "WxESxxE")
+  expect haul.course().map(stretch => stretch.cell) == [at(3, 0), at(4, 1), at(4, 2), at(4, 3)]
+  play(edit haul, ">>>")
+  expect haul.sledge.nose() == Stretch { cell: at(4, 2), heading: :south }
+}
+
+test "a log is laid square to the course, even beyond a bend" {
+  var haul = haul_on([".B.o@.", "....o."])
+  play(edit haul, "WxESoo")
+  expect haul.log_at(at(4, 1))?.angle == :rising
+}
+
+test "a log that lies end on blocks the sledge" {
+  var haul = haul_on([".B.o@."])
+  expect play(edit haul, "z") fails :no_log_here
+  expect play(edit haul, "WzzE>") fails :blocked(:log_end_on)
+  expect haul.course().is_empty()
+}
+
+test "backing off an angled log leaves it as it lay, and straightens the sledge" {
+  var haul = haul_on([".B.o@.", "......"])
+  play(edit haul, "WxE><")
+  expect haul.logs == [Log { cell: at(3, 0), angle: :rising }]
+  expect haul.sledge == Sledge.new(at(1, 0))
 }

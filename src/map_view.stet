@@ -2,6 +2,7 @@
 import extra/tui { Frame, Style }
 import ./grid { Cell, Heading }
 import ./haul { Haul }
+import ./log { Angle }
 import ./village { Ground, Village, height, width }
 
 // Two columns of text, and their colors out of the terminal's 256.
@@ -30,6 +31,13 @@ table arrow(heading: Heading) -> Str {
   :northeast => "↗"
 }
 
+table log_text(angle: Angle) -> Str {
+  :upright => "┃"
+  :rising  => "\u{2571}"
+  :flat    => "━"
+  :falling => "\u{2572}"
+}
+
 const timber = 52
 const bronze = 220
 
@@ -40,7 +48,11 @@ pub fn draw(edit frame: Frame, haul: Haul) {
     }
   }
 
-  for log in haul.logs { put_on_ground(edit frame, haul, log.cell, "┃ ", timber) }
+  for stretch in haul.course() { put_on_ground(edit frame, haul, stretch.cell, "·", 16) }
+  for log in haul.logs {
+    put(edit frame, log.cell, Tile { text: "{log_text(log.angle)} ", ink: 230, paper: 94 })
+  }
+
   draw_sledge(edit frame, haul)
   draw_player(edit frame, haul)
 }
@@ -54,7 +66,7 @@ fn draw_sledge(edit frame: Frame, haul: Haul) {
 
 // The player's second column shows what's underfoot, and the color shows whether they're laden.
 fn draw_player(edit frame: Frame, haul: Haul) {
-  underfoot = if haul.logs.any(log => log.cell == haul.player) { "┃" } else { " " }
+  underfoot = if haul.log_at(haul.player) is some(log) { log_text(log.angle) } else { " " }
   paper: u8 = if haul.is_carrying { 90 } else { 19 }
   put(edit frame, haul.player, Tile { text: "@{underfoot}", ink: 231, paper })
 }

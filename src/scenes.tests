@@ -13,6 +13,8 @@ table action_for(letter: Char) -> Action {
   'E'  => :walk(:east)
   'W'  => :walk(:west)
   'o'  => :lift_or_lay
+  'z'  => :turn_log(:left)
+  'x'  => :turn_log(:right)
   '>'  => :heave(:forward)
   '<'  => :heave(:back)
   else => panic("no action has that letter")

@@ -11,6 +11,8 @@ table action_for(key: Key) -> Action? {
   :left or :char('h')  => :walk(:west)
   :right or :char('l') => :walk(:east)
   :char(' ')           => :lift_or_lay
+  :char('z')           => :turn_log(:left)
+  :char('x')           => :turn_log(:right)
   :enter               => :heave(:forward)
   :char('b')           => :heave(:back)
   else                 => none
