@@ -2,12 +2,13 @@
 import ./grid { Cell, Heading }
 import ./log { Log, square_to }
 import ./sledge { Sledge, Stretch, Way }
-import ./village { Village }
+import ./village { Village, fall_of }
 
 const heave_minutes = 2
+const jack_minutes = 15
 const course_length = 9
 
-pub type Action = walk(Heading) | lift_or_lay | turn_log(Turn) | heave(Way)
+pub type Action = walk(Heading) | lift_or_lay | turn_log(Turn) | wedge | heave(Way)
 
 pub table Turn | eighths: Int {
   left         | -1
@@ -15,16 +16,18 @@ pub table Turn | eighths: Int {
 }
 
 // What can stand in the sledge's way.
-pub type Obstacle = wall | log_end_on
+pub type Obstacle = wall | wedge | log_end_on
 
 // Why an action can't be done. A refused action changes nothing and takes no time.
 pub type Refusal =
   | no_way_through
   | no_log_here
   | cell_taken
+  | no_wedge_left
   | blocked(Obstacle)
   | grounded     // It hasn't enough rollers now.
   | needs_a_log  // It wouldn't have enough after the move.
+  | running
   | over
 
 pub type Haul {
@@ -34,6 +37,8 @@ pub type Haul {
   pub readonly is_carrying: Bool = false,
   // The loose logs, which are neither carried nor under the sledge.
   pub readonly logs: List<Log>,
+  pub readonly wedges: List<Cell> = [],
+  pub readonly is_cracked: Bool = false,
   pub readonly minutes: Int = 0,
 }
 
@@ -50,12 +55,19 @@ pub fn Haul.new(village: Village) -> Haul {
 
 pub fn Haul.is_home(self) -> Bool { @village.ground(@sledge.bell().cell) is :tower_floor }
 
+pub fn Haul.is_over(self) -> Bool { @is_cracked or @is_home() }
+
+pub fn Haul.spare_wedges(self) -> Int { @village.wedges - @wedges.size }
+
 pub fn Haul.rollers_needed(self) -> Int { @village.ground(@sledge.bell().cell).rollers }
 pub fn Haul.has_enough_rollers(self) -> Bool { @sledge.roller_count() >= @rollers_needed() }
 
 fn Haul.find_log(self, cell: Cell) -> Size? { @logs.find_where(log => log.cell == cell) }
 
 pub fn Haul.log_at(self, cell: Cell) -> Log? { @logs[try @find_log(cell)] }
+
+// A cell has room for one log or one wedge.
+fn Haul.is_littered(self, cell: Cell) -> Bool { @find_log(cell) is not none or @wedges.has(cell) }
 
 pub fn Haul.is_walkable(self, cell: Cell) -> Bool {
   not @village.ground(cell).is_solid and not @sledge.covers(cell)
@@ -64,6 +76,7 @@ pub fn Haul.is_walkable(self, cell: Cell) -> Bool {
 pub fn Haul.obstacle(self, way: Way) -> Obstacle? {
   next = @sledge.next_cell(way) else return :wall
   if @village.ground(next).is_solid { return :wall }
+  if @wedges.has(next) { return :wedge }
   leading = if way is :forward { @sledge.nose() } else { @sledge.tail() }
   if @heading_over(next, leading.heading) is none { :log_end_on } else { none }
 }
@@ -78,7 +91,7 @@ pub fn Haul.course(self) -> List<Stretch> {
   var course = List<Stretch>(), last = @sledge.nose()
   while course.size < course_length {
     cell = last.cell.step(last.heading)
-    if @village.ground(cell).is_solid { break }
+    if @village.ground(cell).is_solid or @wedges.has(cell) { break }
     heading = @heading_over(cell, last.heading) else break
     last = Stretch { cell, heading }
     course.push(last)
@@ -87,12 +100,37 @@ pub fn Haul.course(self) -> List<Stretch> {
   course
 }
 
+// Which way the slope under the bell pulls the sledge. Straight across a slope, it doesn't.
+pub fn Haul.downhill(self) -> Way? {
+  bell = @sledge.bell()
+  fall = try fall_of(@village.ground(bell.cell))
+  pull = fall.dx * bell.heading.dx + fall.dy * bell.heading.dy
+  if pull > 0 { :forward } else if pull < 0 { :back } else { none }
+}
+
+fn Haul.is_held(self, way: Way) -> Bool { @obstacle(way) is not none }
+
+// Whether it's on a slope with nothing to hold it.
+pub fn Haul.is_loose(self) -> Bool { @downhill() is some(way) and not @is_held(way) }
+
+pub fn Haul.is_running(self) -> Bool { @is_loose() and @has_enough_rollers() and not @is_over() }
+
+// Lets a running sledge go one cell. That's too quick for the player or the clock.
+pub fn Haul.run(edit self) {
+  if not @is_running() { return }
+  way = @downhill() else panic("a running sledge is on a slope")
+  @roll(way)
+  @is_cracked = @downhill() == way and @has_enough_rollers() and @obstacle(way) == :wall
+}
+
 pub fn Haul.act(edit self, action: Action) {
-  if @is_home() { fail Refusal.over }
+  if @is_over() { fail Refusal.over }
+  if @is_running() { fail Refusal.running }
   minutes = match action {
     :walk(heading) => @walk(heading)
     :lift_or_lay => @lift_or_lay()
     :turn_log(turn) => @turn_log(turn)
+    :wedge => @set_or_pull_wedge()
     :heave(way) => @heave(way)
   }
 
@@ -103,14 +141,22 @@ pub fn Haul.act(edit self, action: Action) {
 
 fn Haul.walk(edit self, heading: Heading) -> Int {
   next = @player.step(heading)
+  if @sledge.covers(next) and @is_carrying and not @has_enough_rollers() { return @jack_up() }
   if not @is_walkable(next) { fail Refusal.no_way_through }
   @player = next
   @village.ground(next).walk_minutes
 }
 
+// The founder raises a grounded sledge just enough for the player to push a log under it.
+fn Haul.jack_up(edit self) -> Int {
+  @sledge.add_roller()
+  @is_carrying = false
+  jack_minutes
+}
+
 fn Haul.lift_or_lay(edit self) -> Int {
   if @is_carrying {
-    if @find_log(@player) is not none { fail Refusal.cell_taken }
+    if @is_littered(@player) { fail Refusal.cell_taken }
     passing = @course().first_where(stretch => stretch.cell == @player) else @sledge.nose()
     @logs.push(Log { cell: @player, angle: square_to(passing.heading) })
   } else {
@@ -124,6 +170,18 @@ fn Haul.lift_or_lay(edit self) -> Int {
 fn Haul.turn_log(edit self, turn: Turn) -> Int {
   edit log = @logs[@find_log(@player) else fail Refusal.no_log_here]
   log.angle = log.angle.turned(turn.eighths)
+  1
+}
+
+fn Haul.set_or_pull_wedge(edit self) -> Int {
+  if @wedges.find(@player) is some(index) {
+    _ = @wedges.remove(index)
+  } else {
+    if @is_littered(@player) { fail Refusal.cell_taken }
+    if @spare_wedges() == 0 { fail Refusal.no_wedge_left }
+    @wedges.push(@player)
+  }
+
   1
 }
 

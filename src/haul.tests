@@ -1,4 +1,4 @@
-import ./scenes { at, haul_on, play }
+import ./scenes { at, haul_on, play, run_out }
 
 test "a step takes a minute, or two in mud" {
   var haul = haul_on(["@.,~", ".B.."])
@@ -85,4 +85,68 @@ test "backing off an angled log leaves it as it lay, and straightens the sledge"
   play(edit haul, "WxE><")
   expect haul.logs == [Log { cell: at(3, 0), angle: :rising }]
   expect haul.sledge == Sledge.new(at(1, 0))
+}
+
+test "on a slope the sledge runs by itself, as far as the level" {
+  var haul = haul_on(["@......", ".B>>..."])
+  play(edit haul, ">")
+  expect play(edit haul, "E") fails :running
+  expect run_out(edit haul) == 2
+  expect haul.sledge.bell().cell == at(4, 1) and not haul.is_over() and haul.minutes == 2
+}
+
+test "heaved up a slope with nothing to hold it, the sledge runs back" {
+  var haul = haul_on(["@......", ".B<<..."])
+  play(edit haul, ">")
+  expect run_out(edit haul) == 1 and haul.sledge == Sledge.new(at(1, 1))
+}
+
+test "straight across a slope it stays where it is" {
+  var haul = haul_on(["@......", each(".Bvv...", ".B^^...")])
+  play(edit haul, ">")
+  expect not haul.is_loose()
+}
+
+test "a runaway that meets a wall cracks the bell" {
+  var haul = haul_on(["@.....", ".B>>>#"])
+  play(edit haul, ">")
+  expect run_out(edit haul) == 1 and haul.is_cracked
+  expect play(edit haul, "E") fails :over
+}
+
+test "a wedge catches the sledge, and holds it until it's pulled" {
+  var haul = haul_on([".....@..", ".B>>>>>."])
+  play(edit haul, "SwN>")
+  expect run_out(edit haul) == 1 and not haul.is_cracked and not haul.is_loose()
+  expect play(edit haul, ">") fails :blocked(:wedge)
+  play(edit haul, "Sw")
+  expect haul.is_running() and haul.spare_wedges() == 2
+}
+
+test "a wedge on the uphill side holds nothing" {
+  var haul = haul_on(["@.......", ".B>>>>>."])
+  play(edit haul, "EEEESwN>WWWWSwNEEEESw")
+  expect haul.wedges == [at(0, 1)] and haul.is_running()
+}
+
+test "there are only so many wedges, and they don't share a cell with a log" {
+  var haul = haul_on(["@..o", ".B.."])
+  expect play(edit haul, "wEwEw") fails :no_wedge_left
+  expect play(edit haul, "Ew") fails :cell_taken
+  expect play(edit haul, "oWWo") fails :cell_taken
+}
+
+test "a runaway grounds when its rollers run out, and can be jacked up onto another" {
+  var haul = haul_on(["@.........", ".B>>>>>>>>"])
+  play(edit haul, ">")
+  expect run_out(edit haul) == 3 and haul.sledge.roller_count() == 1
+  expect play(edit haul, ">") fails :grounded
+  play(edit haul, "ESoEEE")
+  expect haul.sledge.roller_count() == 2 and not haul.is_carrying and haul.player == at(3, 1)
+  expect haul.minutes == 22 and haul.is_running()
+}
+
+test "a log can't be pushed under a sledge that has enough" {
+  var haul = haul_on(["@o.", ".B."])
+  expect play(edit haul, "EoS") fails :no_way_through
 }

@@ -13,6 +13,10 @@ table ground_tile(ground: Ground) -> Tile {
   :grass       => Tile { text: ", ", ink: 71, paper: 65 }
   :mud         => Tile { text: "~~", ink: 137, paper: 58 }
   :tower_floor => Tile { text: "++", ink: 130, paper: 230 }
+  :falls_east  => Tile { text: "> ", ink: 94, paper: 173 }
+  :falls_south => Tile { text: "v ", ink: 94, paper: 173 }
+  :falls_west  => Tile { text: "< ", ink: 94, paper: 173 }
+  :falls_north => Tile { text: "^ ", ink: 94, paper: 173 }
   :house       => Tile { text: "▒▒", ink: 131, paper: 88 }
   :church      => Tile { text: "▓▓", ink: 248, paper: 240 }
   :hedge       => Tile { text: "▚▚", ink: 28, paper: 22 }
@@ -53,6 +57,10 @@ pub fn draw(edit frame: Frame, haul: Haul) {
     put(edit frame, log.cell, Tile { text: "{log_text(log.angle)} ", ink: 230, paper: 94 })
   }
 
+  for wedge in haul.wedges {
+    put(edit frame, wedge, Tile { text: "◢ ", ink: 231, paper: 160 })
+  }
+
   draw_sledge(edit frame, haul)
   draw_player(edit frame, haul)
 }
@@ -66,7 +74,14 @@ fn draw_sledge(edit frame: Frame, haul: Haul) {
 
 // The player's second column shows what's underfoot, and the color shows whether they're laden.
 fn draw_player(edit frame: Frame, haul: Haul) {
-  underfoot = if haul.log_at(haul.player) is some(log) { log_text(log.angle) } else { " " }
+  underfoot = if haul.log_at(haul.player) is some(log) {
+    log_text(log.angle)
+  } else if haul.wedges.has(haul.player) {
+    "◢"
+  } else {
+    " "
+  }
+
   paper: u8 = if haul.is_carrying { 90 } else { 19 }
   put(edit frame, haul.player, Tile { text: "@{underfoot}", ink: 231, paper })
 }

@@ -3,7 +3,7 @@ import ./grid { Cell }
 import ./haul { Action, Haul }
 import ./village { Village }
 
-pub fn haul_on(plan: List<Text>) -> Haul { Haul.new(Village { name: "Test", plan }) }
+pub fn haul_on(plan: List<Text>) -> Haul { Haul.new(Village { name: "Test", plan, wedges: 2 }) }
 
 pub fn at(x: Int, y: Int) -> Cell { Cell { x, y } }
 
@@ -15,6 +15,7 @@ table action_for(letter: Char) -> Action {
   'o'  => :lift_or_lay
   'z'  => :turn_log(:left)
   'x'  => :turn_log(:right)
+  'w'  => :wedge
   '>'  => :heave(:forward)
   '<'  => :heave(:back)
   else => panic("no action has that letter")
@@ -23,4 +24,15 @@ table action_for(letter: Char) -> Action {
 // Does an action for each letter, and fails at the first that's refused.
 pub fn play(edit haul: Haul, letters: Str) {
   for letter in letters.chars { haul.act(action_for(letter)) }
+}
+
+// Lets the sledge run until it stops, and returns how many cells it went.
+pub fn run_out(edit haul: Haul) -> Int {
+  var cells = 0
+  while haul.is_running() {
+    haul.run()
+    cells += 1
+  }
+
+  cells
 }

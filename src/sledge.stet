@@ -81,6 +81,14 @@ pub fn Sledge.retreat(edit self, meets_log: Bool) -> Stretch? {
   if first { left } else { none }
 }
 
+// Puts a roller in the free slot that's nearest the nose, where it will last longest.
+pub fn Sledge.add_roller(edit self) {
+  require @roller_count() < slots
+
+  slot = @rollers.find_last_where(is_there => not is_there) else panic("a slot is free")
+  @rollers[slot] = true
+}
+
 // **Half as far.** While the sledge advances two cells, each roller that stays beneath it advances
 // two half cells, and no other roller appears among them.
 pub fn rollers_advance_one_cell_in_two(

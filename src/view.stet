@@ -5,6 +5,9 @@ import ./haul { Action, Haul }
 import ./map_view
 import ./village
 
+// How long a runaway sledge takes to go one cell.
+const run_beat = 250ms
+
 table action_for(key: Key) -> Action? {
   :up or :char('k')    => :walk(:north)
   :down or :char('j')  => :walk(:south)
@@ -13,6 +16,7 @@ table action_for(key: Key) -> Action? {
   :char(' ')           => :lift_or_lay
   :char('z')           => :turn_log(:left)
   :char('x')           => :turn_log(:right)
+  :char('w')           => :wedge
   :enter               => :heave(:forward)
   :char('b')           => :heave(:back)
   else                 => none
@@ -21,6 +25,7 @@ table action_for(key: Key) -> Action? {
 pub fn show(edit haul: Haul) {
   ui.label("{haul.village.name}, {haul.minutes} min")
   ui.canvas(height: :fixed(village.height), (edit frame) => map_view.draw(edit frame, haul))
+  if haul.is_running() and ui.every("run", run_beat) { haul.run() }
   if ui.is_pressed(:char('q')) { ui.quit() }
   ui.on_event(event => {
     :key(key, :plain) = event else return false

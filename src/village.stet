@@ -1,5 +1,5 @@
 // The lie of the land in one village, which never changes during a haul.
-import ./grid { Cell }
+import ./grid { Cell, Heading }
 
 // Every village is this many cells wide and tall.
 pub const width = 40
@@ -12,6 +12,10 @@ pub table Ground | mark: u8 | is_solid: Bool | rollers: Int | walk_minutes: Int 
   grass          | ','      | false          | 3            | 1
   mud            | '~'      | false          | 4            | 2
   tower_floor    | 'X'      | false          | 2            | 1
+  falls_east     | '>'      | false          | 2            | 1
+  falls_south    | 'v'      | false          | 2            | 1
+  falls_west     | '<'      | false          | 2            | 1
+  falls_north    | '^'      | false          | 2            | 1
   house          | '#'      | true           | 2            | 1
   church         | 'C'      | true           | 2            | 1
   hedge          | '%'      | true           | 2            | 1
@@ -19,9 +23,18 @@ pub table Ground | mark: u8 | is_solid: Bool | rollers: Int | walk_minutes: Int 
   tree           | 'T'      | true           | 2            | 1
 }
 
+// Which way is downhill, or none on the level.
+pub table fall_of(ground: Ground) -> Heading? {
+  :falls_east  => :east
+  :falls_south => :south
+  :falls_west  => :west
+  :falls_north => :north
+  else         => none
+}
+
 // A plan has a row of marks for each row of the map. Besides the ground's marks it has @ for the
 // player, B for the bell and o for a loose log, which all start in a lane.
-pub data Village { name: Text, plan: List<Text> }
+pub data Village { name: Text, plan: List<Text>, wedges: Size = 0 }
 
 // A hedge runs all around the map.
 pub fn Village.ground(self, cell: Cell) -> Ground {
