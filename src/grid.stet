@@ -16,6 +16,10 @@ pub table Heading | dx: Int | dy: Int {
 
 pub fn Cell.step(self, heading: Heading) -> Cell { Cell { x: @x + heading.dx, y: @y + heading.dy } }
 
+pub fn Cell.distance_squared(self, other: Cell) -> Int {
+  (@x - other.x).pow(2) + (@y - other.y).pow(2)
+}
+
 // Turns clockwise, or the other way if `eighths` is negative.
 pub fn Heading.turned(self, eighths: Int) -> Heading {
   Heading.all[(Int(self) + eighths).floor_mod(8)]

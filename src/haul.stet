@@ -6,9 +6,10 @@ import ./village { Village, fall_of }
 
 const heave_minutes = 2
 const jack_minutes = 15
+pub const rope_length = 7
 const course_length = 9
 
-pub type Action = walk(Heading) | lift_or_lay | turn_log(Turn) | wedge | heave(Way)
+pub type Action = walk(Heading) | lift_or_lay | turn_log(Turn) | wedge | rope | heave(Way)
 
 pub table Turn | eighths: Int {
   left         | -1
@@ -24,6 +25,10 @@ pub type Refusal =
   | no_log_here
   | cell_taken
   | no_wedge_left
+  | no_tree_here
+  | no_rope_left
+  | tree_too_far
+  | rope_at_its_end
   | blocked(Obstacle)
   | grounded     // It hasn't enough rollers now.
   | needs_a_log  // It wouldn't have enough after the move.
@@ -38,6 +43,8 @@ pub type Haul {
   // The loose logs, which are neither carried nor under the sledge.
   pub readonly logs: List<Log>,
   pub readonly wedges: List<Cell> = [],
+  // The trees that have a rope from the bell tied to them.
+  pub readonly ropes: List<Cell> = [],
   pub readonly is_cracked: Bool = false,
   pub readonly minutes: Int = 0,
 }
@@ -58,6 +65,7 @@ pub fn Haul.is_home(self) -> Bool { @village.ground(@sledge.bell().cell) is :tow
 pub fn Haul.is_over(self) -> Bool { @is_cracked or @is_home() }
 
 pub fn Haul.spare_wedges(self) -> Int { @village.wedges - @wedges.size }
+pub fn Haul.spare_ropes(self) -> Int { @village.ropes - @ropes.size }
 
 pub fn Haul.rollers_needed(self) -> Int { @village.ground(@sledge.bell().cell).rollers }
 pub fn Haul.has_enough_rollers(self) -> Bool { @sledge.roller_count() >= @rollers_needed() }
@@ -108,7 +116,18 @@ pub fn Haul.downhill(self) -> Way? {
   if pull > 0 { :forward } else if pull < 0 { :back } else { none }
 }
 
-fn Haul.is_held(self, way: Way) -> Bool { @obstacle(way) is not none }
+pub fn rope_reaches(tree: Cell, bell: Cell) -> Bool {
+  tree.distance_squared(bell) <= rope_length * rope_length
+}
+
+// The founder takes in the slack after every heave, so a rope keeps the sledge from running any
+// further from its tree. It does nothing to keep it from running nearer.
+pub fn Haul.rope_holds(self, tree: Cell, way: Way) -> Bool {
+  tree.distance_squared(@sledge.bell_after(way)) > tree.distance_squared(@sledge.bell().cell)
+}
+
+fn Haul.is_roped(self, way: Way) -> Bool { @ropes.any(tree => @rope_holds(tree, way)) }
+fn Haul.is_held(self, way: Way) -> Bool { @obstacle(way) is not none or @is_roped(way) }
 
 // Whether it's on a slope with nothing to hold it.
 pub fn Haul.is_loose(self) -> Bool { @downhill() is some(way) and not @is_held(way) }
@@ -120,7 +139,8 @@ pub fn Haul.run(edit self) {
   if not @is_running() { return }
   way = @downhill() else panic("a running sledge is on a slope")
   @roll(way)
-  @is_cracked = @downhill() == way and @has_enough_rollers() and @obstacle(way) == :wall
+  @is_cracked =
+    @downhill() == way and @has_enough_rollers() and @obstacle(way) == :wall and not @is_roped(way)
 }
 
 pub fn Haul.act(edit self, action: Action) {
@@ -131,6 +151,7 @@ pub fn Haul.act(edit self, action: Action) {
     :lift_or_lay => @lift_or_lay()
     :turn_log(turn) => @turn_log(turn)
     :wedge => @set_or_pull_wedge()
+    :rope => @tie_or_untie()
     :heave(way) => @heave(way)
   }
 
@@ -185,10 +206,28 @@ fn Haul.set_or_pull_wedge(edit self) -> Int {
   1
 }
 
+fn Haul.tie_or_untie(edit self) -> Int {
+  around = Heading.all.map(heading => @player.step(heading))
+  if @ropes.find_where(tree => around.has(tree)) is some(index) {
+    _ = @ropes.remove(index)
+  } else {
+    tree = around.first_where(cell => @village.ground(cell) is :tree) else fail Refusal.no_tree_here
+    if @spare_ropes() == 0 { fail Refusal.no_rope_left }
+    if not rope_reaches(tree, @sledge.bell().cell) { fail Refusal.tree_too_far }
+    @ropes.push(tree)
+  }
+
+  1
+}
+
 // The founder won't lever the sledge off its rollers, since it's slow work to get it back on.
 fn Haul.heave(edit self, way: Way) -> Int {
   if @obstacle(way) is some(obstacle) { fail Refusal.blocked(obstacle) }
   if not @has_enough_rollers() { fail Refusal.grounded }
+  if @ropes.any(tree => not rope_reaches(tree, @sledge.bell_after(way))) {
+    fail Refusal.rope_at_its_end
+  }
+
   var moved = copy self
   moved.roll(way)
   if not moved.has_enough_rollers() { fail Refusal.needs_a_log }

@@ -150,3 +150,34 @@ test "a log can't be pushed under a sledge that has enough" {
   var haul = haul_on(["@o.", ".B."])
   expect play(edit haul, "EoS") fails :no_way_through
 }
+
+test "a rope to a tree uphill holds the sledge until it has gone past the tree" {
+  var haul = haul_on(["..@T....", "........", ".B<<<<<."])
+  play(edit haul, "r>>")
+  expect haul.sledge.bell().cell == at(3, 2) and not haul.is_loose()
+  play(edit haul, ">")
+  expect run_out(edit haul) == 1 and not haul.is_loose()
+}
+
+test "a rope to a tree downhill holds nothing until the sledge draws level with it" {
+  var haul = haul_on(["...@T...", "........", ".B>>>>>."])
+  play(edit haul, "r>")
+  expect run_out(edit haul) == 2 and haul.sledge.bell().cell == at(4, 2)
+  play(edit haul, "r")
+  expect haul.is_running() and haul.spare_ropes() == 1
+}
+
+test "a rope pays out seven cells and no more" {
+  var haul = haul_on(["..@.........", ".T...B>>>o>."])
+  play(edit haul, "r>>>")
+  expect play(edit haul, ">") fails :rope_at_its_end
+  expect haul.sledge.bell().cell == at(8, 1) and not haul.is_loose()
+}
+
+test "tying needs a tree that's beside the player and near the bell, and a spare rope" {
+  var haul = haul_on(["T...T.....T", "..@........", ".B........."])
+  expect play(edit haul, "r") fails :no_tree_here
+  expect play(edit haul, "EEEEEEEr") fails :tree_too_far
+  expect play(edit haul, "WWWWrWWWWr") fails :no_rope_left
+  expect haul.ropes == [at(4, 0)]
+}

@@ -52,6 +52,7 @@ pub fn draw(edit frame: Frame, haul: Haul) {
     }
   }
 
+  for tree in haul.ropes { draw_rope(edit frame, haul, tree) }
   for stretch in haul.course() { put_on_ground(edit frame, haul, stretch.cell, "·", 16) }
   for log in haul.logs {
     put(edit frame, log.cell, Tile { text: "{log_text(log.angle)} ", ink: 230, paper: 94 })
@@ -63,6 +64,22 @@ pub fn draw(edit frame: Frame, haul: Haul) {
 
   draw_sledge(edit frame, haul)
   draw_player(edit frame, haul)
+}
+
+fn draw_rope(edit frame: Frame, haul: Haul, tree: Cell) {
+  bell = haul.sledge.bell().cell
+  steps = max((bell.x - tree.x).abs(), (bell.y - tree.y).abs())
+  for step in 1..steps {
+    cell = Cell { x: between(tree.x, bell.x, step, steps), y: between(tree.y, bell.y, step, steps) }
+    put_on_ground(edit frame, haul, cell, "∞∞", 231)
+  }
+
+  put(edit frame, tree, Tile { text: "♣§", ink: 231, paper: 22 })
+}
+
+// The nearest whole number to `step` out of `steps` of the way.
+fn between(from: Int, to: Int, step: Int, steps: Int) -> Int {
+  from + (2 * (to - from) * step + steps).floor_div(2 * steps)
 }
 
 fn draw_sledge(edit frame: Frame, haul: Haul) {

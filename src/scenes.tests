@@ -3,7 +3,9 @@ import ./grid { Cell }
 import ./haul { Action, Haul }
 import ./village { Village }
 
-pub fn haul_on(plan: List<Text>) -> Haul { Haul.new(Village { name: "Test", plan, wedges: 2 }) }
+pub fn haul_on(plan: List<Text>) -> Haul {
+  Haul.new(Village { name: "Test", plan, wedges: 2, ropes: 1 })
+}
 
 pub fn at(x: Int, y: Int) -> Cell { Cell { x, y } }
 
@@ -16,6 +18,7 @@ table action_for(letter: Char) -> Action {
   'z'  => :turn_log(:left)
   'x'  => :turn_log(:right)
   'w'  => :wedge
+  'r'  => :rope
   '>'  => :heave(:forward)
   '<'  => :heave(:back)
   else => panic("no action has that letter")

@@ -46,6 +46,10 @@ pub fn Sledge.next_cell(self, way: Way) -> Cell? {
   }
 }
 
+pub fn Sledge.bell_after(self, way: Way) -> Cell {
+  if way is :forward { @nose().cell } else { @tail().cell }
+}
+
 pub fn Sledge.roller_count(self) -> Int { @rollers.count(is_there => is_there) }
 
 // Whether there's a roller this many half cells from the start of the track.

@@ -17,6 +17,7 @@ table action_for(key: Key) -> Action? {
   :char('z')           => :turn_log(:left)
   :char('x')           => :turn_log(:right)
   :char('w')           => :wedge
+  :char('r')           => :rope
   :enter               => :heave(:forward)
   :char('b')           => :heave(:back)
   else                 => none

@@ -34,7 +34,7 @@ pub table fall_of(ground: Ground) -> Heading? {
 
 // A plan has a row of marks for each row of the map. Besides the ground's marks it has @ for the
 // player, B for the bell and o for a loose log, which all start in a lane.
-pub data Village { name: Text, plan: List<Text>, wedges: Size = 0 }
+pub data Village { name: Text, plan: List<Text>, wedges: Size = 0, ropes: Size = 0 }
 
 // A hedge runs all around the map.
 pub fn Village.ground(self, cell: Cell) -> Ground {
