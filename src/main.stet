@@ -6,8 +6,8 @@ import io
 import screen_io { ScreenIo }
 import terminal
 import extra/term_ui as ui
-import ./haul { Haul }
-import ./view
+import ./game { Game }
+import ./view { App }
 import ./villages
 
 // Bringing Home the Bell: move a church bell through a steep village on log rollers.
@@ -17,9 +17,9 @@ data Options is cli.Cli {}
 const time_to_stop = 5s
 
 // Takes over the terminal, runs the view until it ends, and then puts the terminal back.
-fn run_on_screen(edit haul: Haul) -> ui.Ending {
+fn run_on_screen(edit app: App) -> ui.Ending {
   (ending, received) = terminal.full_screen(time_to_stop, screen => with ScreenIo = screen.io() {
-    ui.run(edit haul, (edit draft, edit provider) => with ui.View = edit provider {
+    ui.run(edit app, (edit draft, edit provider) => with ui.View = edit provider {
       view.show(edit draft)
     })
   })
@@ -31,8 +31,8 @@ fn run_on_screen(edit haul: Haul) -> ui.Ending {
 
 fn main() -> u8 {
   _ = cli.read<Options>("bell") catch e { return cli.report(e) }
-  var haul = Haul.new(villages.all[0])
-  ending = run_on_screen(edit haul) catch e {
+  var app = App { game: Game.new(villages.all[0]) }
+  ending = run_on_screen(edit app) catch e {
     return io.report(1, "bell: can't use the terminal: {e}")
   }
 

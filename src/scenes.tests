@@ -24,9 +24,13 @@ table action_for(letter: Char) -> Action {
   else => panic("no action has that letter")
 }
 
+pub fn actions(letters: Str) -> List<Action> {
+  letters.char_list().map(letter => action_for(letter))
+}
+
 // Does an action for each letter, and fails at the first that's refused.
 pub fn play(edit haul: Haul, letters: Str) {
-  for letter in letters.chars { haul.act(action_for(letter)) }
+  for action in actions(letters) { haul.act(action) }
 }
 
 // Lets the sledge run until it stops, and returns how many cells it went.

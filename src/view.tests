@@ -2,9 +2,9 @@
 import ./villages
 
 fn screen_after(keys: Str) -> Text {
-  var haul = Haul.new(villages.all[0]), session = ui.Session.new((80, 24))
+  var app = App { game: Game.new(villages.all[0]) }, session = ui.Session.new((80, 24))
   session.send_keys(keys)
-  session.render((edit provider) => with ui.View = edit provider { show(edit haul) }).text()
+  session.render((edit provider) => with ui.View = edit provider { show(edit app) }).text()
 }
 
 test "the arrows and hjkl both walk" {

@@ -1,0 +1,66 @@
+// Stands between the player and a haul. It warns before the last restraint is released, and can
+// take actions back.
+import ./haul { Action, Haul }
+import ./village { Village }
+
+pub type Game {
+  pub readonly haul: Haul,
+  // What the haul will become if the player answers yes to the warning.
+  pub readonly warning: Haul? = none,
+  // The haul before each action that was done.
+  past: List<Haul> = [],
+}
+
+pub fn Game.new(village: Village) -> Game { Game { haul: Haul.new(village) } }
+
+// The action is tried on a copy, so every way of letting the sledge go is caught: pulling a wedge,
+// untying, heaving onto a slope or past a tree, or jacking it back onto its rollers.
+pub fn Game.request(edit self, action: Action) {
+  @warning = none
+  var after = copy @haul
+  after.act(action)
+  if after.is_running() or after.is_loose() and not @haul.is_loose() {
+    @warning = after
+  } else {
+    @past.push(replace(edit @haul, after))
+  }
+}
+
+pub fn Game.confirm(edit self) {
+  if @warning.take() is some(after) { @past.push(replace(edit @haul, after)) }
+}
+
+pub fn Game.decline(edit self) { @warning = none }
+
+pub fn Game.run(edit self) { @haul.run() }
+
+// Takes back the last action, along with any run that followed it.
+pub fn Game.undo(edit self) {
+  @warning = none
+  if @past.pop() is some(before) { @haul = before }
+}
+
+pub type Stop = level | held | grounded | cracked
+
+pub data Forecast { cells: Int, stop: Stop }
+
+// How far the sledge would run from here, and why it would stop.
+pub fn forecast(haul: Haul) -> Forecast {
+  var end = copy haul, cells = 0
+  while end.is_running() {
+    end.run()
+    cells += 1
+  }
+
+  stop: Stop = if end.is_cracked {
+    :cracked
+  } else if not end.has_enough_rollers() {
+    :grounded
+  } else if end.downhill() is none {
+    :level
+  } else {
+    :held
+  }
+
+  Forecast { cells, stop }
+}

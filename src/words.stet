@@ -1,0 +1,36 @@
+// What the game says to the player.
+import ./game { Forecast, Stop }
+import ./haul { Refusal }
+
+pub table refusal(reason: Refusal) -> Str {
+  :no_way_through       => "You can't get through there."
+  :no_log_here          => "There's no log at your feet."
+  :cell_taken           => "There's already something lying here."
+  :no_wedge_left        => "You have no wedge to spare."
+  :no_tree_here         => "Stand beside a tree to tie or untie a rope."
+  :no_rope_left         => "You have no rope to spare."
+  :tree_too_far         => "The rope won't reach from the bell to this tree."
+  :rope_at_its_end      => "The rope is at its end. Get another hold on the sledge, and untie it."
+  :blocked(:wall)       => "The sledge can't go any further that way."
+  :blocked(:wedge)      => "A wedge is in the sledge's way."
+  :blocked(:log_end_on) => "A log lies end on to the sledge. Turn it or lift it."
+  :grounded             => "It's aground. Walk into the sledge with a log to jack it up."
+  :needs_a_log          => "It would run short of rollers. Lay a log just in its path."
+  :running              => "It's running away!"
+  :over                 => "This haul is over."
+}
+
+table stop_words(stop: Stop) -> Str {
+  :level    => "come to rest"
+  :held     => "be caught"
+  :grounded => "run aground"
+  :cracked  => "CRASH, cracking the bell"
+}
+
+pub fn warning(forecast: Forecast) -> Text {
+  if forecast.cells == 0 {
+    return "Nothing would hold the sledge once it's back on its rollers."
+  }
+
+  "Nothing would hold the sledge! It would run {forecast.cells.with_noun("cell", "cells")} and {stop_words(forecast.stop)}."
+}
