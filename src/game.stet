@@ -46,11 +46,8 @@ pub data Forecast { cells: Int, stop: Stop }
 
 // How far the sledge would run from here, and why it would stop.
 pub fn forecast(haul: Haul) -> Forecast {
-  var end = copy haul, cells = 0
-  while end.is_running() {
-    end.run()
-    cells += 1
-  }
+  var end = copy haul
+  while end.is_running() { end.run() }
 
   stop: Stop = if end.is_cracked {
     :cracked
@@ -62,5 +59,5 @@ pub fn forecast(haul: Haul) -> Forecast {
     :held
   }
 
-  Forecast { cells, stop }
+  Forecast { cells: (end.sledge.track.size - haul.sledge.track.size).abs(), stop }
 }

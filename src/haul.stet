@@ -1,4 +1,5 @@
 // One haul through one village: where everything is, and what the player may do about it.
+import ./cart { Cart }
 import ./grid { Cell, Heading }
 import ./log { Log, square_to }
 import ./sledge { Sledge, Stretch, Way }
@@ -9,7 +10,7 @@ const jack_minutes = 15
 pub const rope_length = 7
 const course_length = 9
 
-pub type Action = walk(Heading) | lift_or_lay | turn_log(Turn) | wedge | rope | heave(Way)
+pub type Action = walk(Heading) | lift_or_lay | turn_log(Turn) | wedge | rope | heave(Way) | wait
 
 pub table Turn | eighths: Int {
   left         | -1
@@ -17,7 +18,7 @@ pub table Turn | eighths: Int {
 }
 
 // What can stand in the sledge's way.
-pub type Obstacle = wall | wedge | log_end_on
+pub type Obstacle = wall | wedge | log_end_on | cart
 
 // Why an action can't be done. A refused action changes nothing and takes no time.
 pub type Refusal =
@@ -45,6 +46,7 @@ pub type Haul {
   pub readonly wedges: List<Cell> = [],
   // The trees that have a rope from the bell tied to them.
   pub readonly ropes: List<Cell> = [],
+  pub readonly carts: List<Cart>,
   pub readonly is_cracked: Bool = false,
   pub readonly minutes: Int = 0,
 }
@@ -57,6 +59,8 @@ pub fn Haul.new(village: Village) -> Haul {
     sledge: Sledge.new(bell),
     player,
     logs: village.cells_marked('o').map(cell => Log { cell, angle: :upright }),
+    carts: village.cells_marked('E').map(cell => Cart { cell, heading: :east })
+      + village.cells_marked('S').map(cell => Cart { cell, heading: :south }),
   }
 }
 
@@ -77,14 +81,17 @@ pub fn Haul.log_at(self, cell: Cell) -> Log? { @logs[try @find_log(cell)] }
 // A cell has room for one log or one wedge.
 fn Haul.is_littered(self, cell: Cell) -> Bool { @find_log(cell) is not none or @wedges.has(cell) }
 
+fn Haul.has_cart(self, cell: Cell) -> Bool { @carts.any(cart => cart.cell == cell) }
+
 pub fn Haul.is_walkable(self, cell: Cell) -> Bool {
-  not @village.ground(cell).is_solid and not @sledge.covers(cell)
+  not @village.ground(cell).is_solid and not @sledge.covers(cell) and not @has_cart(cell)
 }
 
 pub fn Haul.obstacle(self, way: Way) -> Obstacle? {
   next = @sledge.next_cell(way) else return :wall
   if @village.ground(next).is_solid { return :wall }
   if @wedges.has(next) { return :wedge }
+  if @has_cart(next) { return :cart }
   leading = if way is :forward { @sledge.nose() } else { @sledge.tail() }
   if @heading_over(next, leading.heading) is none { :log_end_on } else { none }
 }
@@ -127,17 +134,26 @@ pub fn Haul.rope_holds(self, tree: Cell, way: Way) -> Bool {
 }
 
 fn Haul.is_roped(self, way: Way) -> Bool { @ropes.any(tree => @rope_holds(tree, way)) }
-fn Haul.is_held(self, way: Way) -> Bool { @obstacle(way) is not none or @is_roped(way) }
+
+// A cart is no restraint: it would drive off, or be hit.
+fn Haul.is_held(self, way: Way) -> Bool {
+  @obstacle(way) is some(:wall | :wedge | :log_end_on) or @is_roped(way)
+}
 
 // Whether it's on a slope with nothing to hold it.
 pub fn Haul.is_loose(self) -> Bool { @downhill() is some(way) and not @is_held(way) }
 
 pub fn Haul.is_running(self) -> Bool { @is_loose() and @has_enough_rollers() and not @is_over() }
 
-// Lets a running sledge go one cell. That's too quick for the player or the clock.
+// Lets a running sledge go one cell. That's too quick for the player, the carts or the clock.
 pub fn Haul.run(edit self) {
   if not @is_running() { return }
   way = @downhill() else panic("a running sledge is on a slope")
+  if @obstacle(way) == :cart {
+    @is_cracked = true
+    return
+  }
+
   @roll(way)
   @is_cracked =
     @downhill() == way and @has_enough_rollers() and @obstacle(way) == :wall and not @is_roped(way)
@@ -153,9 +169,13 @@ pub fn Haul.act(edit self, action: Action) {
     :wedge => @set_or_pull_wedge()
     :rope => @tie_or_untie()
     :heave(way) => @heave(way)
+    :wait => 1
   }
 
   @minutes += minutes
+  for _ in 0..minutes {
+    for index in 0..@carts.size { @drive(index) }
+  }
 }
 
 // Each action returns the minutes that it took.
@@ -264,4 +284,30 @@ fn Haul.room_beside(self, cell: Cell, travel: Heading) -> Cell? {
   sides = [-2, 2, -1, 1, -3, 3, 0, 4].map(eighths => travel.turned(eighths))
   side = try sides.first_where(side => not side.is_diagonal() and @is_walkable(cell.step(side)))
   cell.step(side)
+}
+
+// Carters wait for people, the sledge, wedges and each other, but their wheels knock a log aside.
+fn Haul.drive(edit self, index: Size) {
+  cart = @carts[index]
+  next = cart.ahead()
+  if @village.ground(next) is not :road {
+    @carts[index] = cart.turned_back()
+    return
+  }
+
+  @knock_log_aside(next, cart.heading)
+  @carts[index] = if @is_clear(next) { cart.driven_on() } else { cart.kept_waiting() }
+}
+
+fn Haul.is_clear(self, cell: Cell) -> Bool {
+  @is_walkable(cell) and not @is_littered(cell) and cell != @player
+}
+
+// The log stays if the player is standing over it, or there's no room on either side.
+fn Haul.knock_log_aside(edit self, cell: Cell, travel: Heading) {
+  index = @find_log(cell) else return
+  if cell == @player { return }
+  sides = [2, -2].map(eighths => cell.step(travel.turned(eighths)))
+  side = sides.first_where(side => @is_clear(side)) else return
+  @logs[index] = Log { cell: side, angle: @logs[index].angle.turned(1) }
 }

@@ -181,3 +181,37 @@ test "tying needs a tree that's beside the player and near the bell, and a spare
   expect play(edit haul, "WWWWrWWWWr") fails :no_rope_left
   expect haul.ropes == [at(4, 0)]
 }
+
+test "a cart goes a cell a minute, and turns at the end of its road" {
+  var haul = haul_on(["E==.", ".B.@"])
+  for x in [1, 2, 2, 1, 0, 0, 1] {
+    play(edit haul, ".")
+    expect haul.carts[0].cell == at(x, 0)
+  }
+}
+
+test "a cart knocks a loose log off the road, once the player has left it" {
+  var haul = haul_on(["....@o.", ".B.....", "E======", "......."])
+  play(edit haul, "EoSSo.")
+  expect haul.logs == [Log { cell: at(5, 2), angle: :upright }]
+  play(edit haul, "N")
+  expect haul.logs == [Log { cell: at(5, 3), angle: :rising }] and haul.carts[0].cell == at(5, 2)
+}
+
+test "a cart and the sledge block each other, until the carter gives up" {
+  var haul = haul_on(["@..=.", "...S.", ".B.=.", "...=."])
+  expect play(edit haul, ".>") fails :blocked(:cart)
+  play(edit haul, "....>")
+  expect haul.carts[0].cell == at(3, 0)
+  play(edit haul, "....")
+  expect haul.carts == [Cart { cell: at(3, 1), heading: :south, waited: 3 }]
+  play(edit haul, "..")
+  expect haul.carts[0].cell == at(3, 0)
+}
+
+test "a runaway that meets a cart cracks the bell" {
+  var haul = haul_on(["@....S", ".B>>>="])
+  play(edit haul, ">")
+  _ = run_out(edit haul)
+  expect haul.is_cracked and haul.sledge.nose().cell == at(4, 1)
+}

@@ -10,6 +10,7 @@ data Tile { text: Str, ink: u8, paper: u8 }
 
 table ground_tile(ground: Ground) -> Tile {
   :lane        => Tile { text: "  ", ink: 95, paper: 180 }
+  :road        => Tile { text: "::", ink: 245, paper: 248 }
   :grass       => Tile { text: ", ", ink: 71, paper: 65 }
   :mud         => Tile { text: "~~", ink: 137, paper: 58 }
   :tower_floor => Tile { text: "++", ink: 130, paper: 230 }
@@ -60,6 +61,10 @@ pub fn draw(edit frame: Frame, haul: Haul) {
 
   for wedge in haul.wedges {
     put(edit frame, wedge, Tile { text: "◢ ", ink: 231, paper: 160 })
+  }
+
+  for cart in haul.carts {
+    put(edit frame, cart.cell, Tile { text: "Θ{arrow(cart.heading)}", ink: 231, paper: 54 })
   }
 
   draw_sledge(edit frame, haul)

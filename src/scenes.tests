@@ -19,6 +19,7 @@ table action_for(letter: Char) -> Action {
   'x'  => :turn_log(:right)
   'w'  => :wedge
   'r'  => :rope
+  '.'  => :wait
   '>'  => :heave(:forward)
   '<'  => :heave(:back)
   else => panic("no action has that letter")

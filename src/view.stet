@@ -20,6 +20,7 @@ table action_for(key: Key) -> Action? {
   :char('x')           => :turn_log(:right)
   :char('w')           => :wedge
   :char('r')           => :rope
+  :char('.')           => :wait
   :enter               => :heave(:forward)
   :char('b')           => :heave(:back)
   else                 => none

@@ -9,6 +9,7 @@ pub const height = 14
 // the bell is over it.
 pub table Ground | mark: u8 | is_solid: Bool | rollers: Int | walk_minutes: Int {
   lane           | '.'      | false          | 2            | 1
+  road           | '='      | false          | 2            | 1
   grass          | ','      | false          | 3            | 1
   mud            | '~'      | false          | 4            | 2
   tower_floor    | 'X'      | false          | 2            | 1
@@ -33,13 +34,15 @@ pub table fall_of(ground: Ground) -> Heading? {
 }
 
 // A plan has a row of marks for each row of the map. Besides the ground's marks it has @ for the
-// player, B for the bell and o for a loose log, which all start in a lane.
+// player, B for the bell and o for a loose log, which all start in a lane. E and S are carts on a
+// road, going east and south.
 pub data Village { name: Text, plan: List<Text>, wedges: Size = 0, ropes: Size = 0 }
 
 // A hedge runs all around the map.
 pub fn Village.ground(self, cell: Cell) -> Ground {
   mark = @plan.get(cell.y)?.get(cell.x) else return :hedge
   if mark is '@' | 'B' | 'o' { return :lane }
+  if mark is 'E' | 'S' { return :road }
   Ground.all.first_where(ground => ground.mark == mark) else panic("a plan has an unknown mark")
 }
 

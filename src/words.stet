@@ -14,6 +14,7 @@ pub table refusal(reason: Refusal) -> Str {
   :blocked(:wall)       => "The sledge can't go any further that way."
   :blocked(:wedge)      => "A wedge is in the sledge's way."
   :blocked(:log_end_on) => "A log lies end on to the sledge. Turn it or lift it."
+  :blocked(:cart)       => "A cart is in the way. Let it pass."
   :grounded             => "It's aground. Walk into the sledge with a log to jack it up."
   :needs_a_log          => "It would run short of rollers. Lay a log just in its path."
   :running              => "It's running away!"
@@ -28,9 +29,11 @@ table stop_words(stop: Stop) -> Str {
 }
 
 pub fn warning(forecast: Forecast) -> Text {
-  if forecast.cells == 0 {
-    return "Nothing would hold the sledge once it's back on its rollers."
+  outcome = match (forecast.cells, forecast.stop) {
+    (0, :grounded) => "stay only because it's aground"
+    (0, stop) => stop_words(stop)
+    (cells, stop) => "run {cells.with_noun("cell", "cells")} and {stop_words(stop)}"
   }
 
-  "Nothing would hold the sledge! It would run {forecast.cells.with_noun("cell", "cells")} and {stop_words(forecast.stop)}."
+  "Nothing would hold the sledge! It would {outcome}."
 }
