@@ -36,7 +36,17 @@ pub table fall_of(ground: Ground) -> Heading? {
 // A plan has a row of marks for each row of the map. Besides the ground's marks it has @ for the
 // player, B for the bell and o for a loose log, which all start in a lane. E and S are carts on a
 // road, going east and south.
-pub data Village { name: Text, plan: List<Text>, wedges: Size = 0, ropes: Size = 0 }
+pub data Village {
+  name: Text,
+  summary: Text = "",
+  // What the founder says before the first move.
+  advice: Text = "",
+  // The minutes that a good haul takes.
+  par: Int = 0,
+  wedges: Size = 0,
+  ropes: Size = 0,
+  plan: List<Text>,
+}
 
 // A hedge runs all around the map.
 pub fn Village.ground(self, cell: Cell) -> Ground {

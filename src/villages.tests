@@ -1,0 +1,99 @@
+import ./game { Game }
+import ./grid { Cell, Heading }
+import ./hand { Direction, follow }
+import ./village { fall_of, height, width }
+
+fn route(name: Str) -> List<Direction> {
+  match name {
+    "Foundry Green" => [:haul_to(17, 9, :northeast), :haul_to(21, 5, :east), :haul_to(28, 5, :east)]
+    "Crook Lane" => [
+      :haul_to(14, 4, :southeast),
+      :haul_to(15, 5, :south),
+      :haul_to(15, 10, :southeast),
+      :haul_to(16, 11, :east),
+      :haul_to(28, 11, :northeast),
+      :haul_to(29, 10, :north),
+      :haul_to(29, 6, :north),
+    ]
+    "Church Hill" => [
+      :haul_to(10, 7, :east),
+      :rope(15, 5),
+      :haul_to(16, 7, :east),
+      :set_wedge,
+      :rope(15, 5),
+      :rope(21, 9),
+      :pull_wedge,
+      :haul_to(22, 7, :east),
+      :set_wedge,
+      :rope(21, 9),
+      :rope(27, 5),
+      :pull_wedge,
+      :haul_to(31, 7, :east),
+    ]
+    "Marsh End" => [:haul_to(31, 9, :east)]
+    "Market Cross" => [
+      :haul_to(13, 4, :southeast),
+      :haul_to(18, 9, :east),
+      :haul_to(22, 9, :northeast),
+      :haul_to(27, 4, :east),
+      :haul_to(31, 4, :east),
+    ]
+    "High Tor" => [
+      :rope(7, 1),
+      :haul_to(14, 3, :east),
+      :set_wedge,
+      :rope(7, 1),
+      :rope(13, 5),
+      :pull_wedge,
+      :haul_to(19, 3, :southeast),
+      :rope(13, 5),
+      :haul_to(20, 4, :south),
+      :haul_to(20, 9, :southeast),
+      :haul_to(21, 10, :east),
+      :haul_to(32, 10, :northeast),
+      :haul_to(33, 9, :north),
+      :haul_to(33, 8, :north),
+      :rope(36, 3),
+      :haul_to(33, 2, :north),
+    ]
+    else => panic("a village has no route")
+  }
+}
+
+test "every village can be finished within its par, without a warning" {
+  village = all[each(0..all.size)]
+  var game = Game.new(village)
+  follow(edit game, route(village.name))
+  expect game.haul.is_home() and game.haul.minutes <= village.par
+}
+
+test "Marsh End can be finished the long way round too" {
+  var game = Game.new(all[3])
+  follow(edit game, [
+    :haul_to(7, 9, :northeast),
+    :haul_to(13, 3, :east),
+    :haul_to(25, 3, :southeast),
+    :haul_to(31, 9, :southeast),
+  ])
+  expect game.haul.is_home() and game.haul.minutes <= all[3].par
+}
+
+test "every plan fills the map" {
+  for village in all {
+    expect village.plan.size == height and village.plan.all(row => row.size == width)
+  }
+}
+
+// Between two slopes that faced each other, a runaway would rock to and fro for ever.
+test "slopes that fall different ways never touch" {
+  village = all[each(0..all.size)]
+  for y in 0..height {
+    for x in 0..width {
+      fall = fall_of(village.ground(Cell { x, y })) else continue
+      for side in Heading.all {
+        beside = fall_of(village.ground(Cell { x, y }.step(side)))
+        expect beside is none or beside == fall
+      }
+    }
+  }
+}
