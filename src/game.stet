@@ -11,7 +11,8 @@ pub type Game {
   past: List<Haul> = [],
 }
 
-pub fn Game.new(village: Village) -> Game { Game { haul: Haul.new(village) } }
+pub fn Game.of(haul: Haul) -> Game { Game { haul } }
+pub fn Game.new(village: Village) -> Game { Game.of(Haul.new(village)) }
 
 // The action is tried on a copy, so every way of letting the sledge go is caught: pulling a wedge,
 // untying, heaving onto a slope or past a tree, or jacking it back onto its rollers.

@@ -3,7 +3,7 @@ import ./cart { Cart }
 import ./grid { Cell, Heading }
 import ./log { Log, square_to }
 import ./sledge { Sledge, Stretch, Way }
-import ./village { Village, fall_of }
+import ./village { Village, pull_along }
 
 const heave_minutes = 2
 const jack_minutes = 15
@@ -115,25 +115,23 @@ pub fn Haul.course(self) -> List<Stretch> {
   course
 }
 
-// Which way the slope under the bell pulls the sledge. Straight across a slope, it doesn't.
+// Only the ground under the bell pulls on the sledge.
 pub fn Haul.downhill(self) -> Way? {
   bell = @sledge.bell()
-  fall = try fall_of(@village.ground(bell.cell))
-  pull = fall.dx * bell.heading.dx + fall.dy * bell.heading.dy
-  if pull > 0 { :forward } else if pull < 0 { :back } else { none }
+  pull_along(@village.ground(bell.cell), bell.heading)
 }
 
-pub fn rope_reaches(tree: Cell, bell: Cell) -> Bool {
+fn rope_reaches(tree: Cell, bell: Cell) -> Bool {
   tree.distance_squared(bell) <= rope_length * rope_length
 }
 
 // The founder takes in the slack after every heave, so a rope keeps the sledge from running any
 // further from its tree. It does nothing to keep it from running nearer.
-pub fn Haul.rope_holds(self, tree: Cell, way: Way) -> Bool {
+fn Haul.rope_holds(self, tree: Cell, way: Way) -> Bool {
   tree.distance_squared(@sledge.bell_after(way)) > tree.distance_squared(@sledge.bell().cell)
 }
 
-fn Haul.is_roped(self, way: Way) -> Bool { @ropes.any(tree => @rope_holds(tree, way)) }
+pub fn Haul.is_roped(self, way: Way) -> Bool { @ropes.any(tree => @rope_holds(tree, way)) }
 
 // A cart is no restraint: it would drive off, or be hit.
 fn Haul.is_held(self, way: Way) -> Bool {

@@ -1,5 +1,6 @@
 // The lie of the land in one village, which never changes during a haul.
 import ./grid { Cell, Heading }
+import ./sledge { Way }
 
 // Every village is this many cells wide and tall.
 pub const width = 40
@@ -33,13 +34,21 @@ pub table fall_of(ground: Ground) -> Heading? {
   else         => none
 }
 
+// Which way this ground pulls a sledge that points along `heading`. Straight across a slope, it
+// doesn't.
+pub fn pull_along(ground: Ground, heading: Heading) -> Way? {
+  fall = try fall_of(ground)
+  pull = fall.dx * heading.dx + fall.dy * heading.dy
+  if pull > 0 { :forward } else if pull < 0 { :back } else { none }
+}
+
 // A plan has a row of marks for each row of the map. Besides the ground's marks it has @ for the
 // player, B for the bell and o for a loose log, which all start in a lane. E and S are carts on a
 // road, going east and south.
 pub data Village {
   name: Text,
   summary: Text = "",
-  // What the founder says before the first move.
+  // What the founder says when there's nothing more pressing.
   advice: Text = "",
   // The minutes that a good haul takes.
   par: Int = 0,

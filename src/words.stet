@@ -1,6 +1,6 @@
 // What the game says to the player.
-import ./game { Forecast, Stop }
-import ./haul { Refusal }
+import ./game { Forecast, Game, Stop }
+import ./haul { Haul, Obstacle, Refusal }
 
 pub table refusal(reason: Refusal) -> Str {
   :no_way_through       => "You can't get through there."
@@ -36,4 +36,41 @@ pub fn warning(forecast: Forecast) -> Text {
   }
 
   "Nothing would hold the sledge! It would {outcome}."
+}
+
+table obstacle_name(obstacle: Obstacle) -> Str {
+  :wall       => "a wall"
+  :wedge      => "a wedge"
+  :log_end_on => "a log"
+  :cart       => "a cart"
+}
+
+// Says what keeps the sledge from running, or that nothing does.
+pub fn hold(haul: Haul) -> Text {
+  way = haul.downhill() else return "no pull either way"
+  pull = if way is :forward { "pulls on" } else { "pulls back" }
+  if haul.is_loose() { return "{pull}, NOT HELD" }
+  var holds = List<Str>()
+  if haul.is_roped(way) { holds.push("a rope") }
+  if haul.obstacle(way) is some(obstacle) and obstacle != :cart {
+    holds.push(obstacle_name(obstacle))
+  }
+
+  "{pull}, held by {holds.join(" and ")}"
+}
+
+// What would come of a heave now.
+pub fn next_heave(haul: Haul) -> Str {
+  var trial = Game.of(haul)
+  trial.request(:heave(:forward)) catch reason {
+    return match reason {
+      :blocked(_) => "blocked"
+      :grounded => "aground"
+      :needs_a_log => "needs a log in front"
+      :rope_at_its_end => "the rope is at its end"
+      else => "no"
+    }
+  }
+
+  if trial.warning is none { "ready" } else { "would let it run" }
 }

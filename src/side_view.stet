@@ -1,0 +1,95 @@
+// Draws the sledge from the side, facing right, so that the player can count its rollers and watch
+// them slip back. A cell is six columns wide here, and a roller's slot is three.
+import extra/tui { Frame, Style }
+
+import ./haul { Haul }
+import ./sledge { Stretch, length }
+import ./village { pull_along }
+
+pub const columns = 36
+pub const rows = 6
+
+const cell_columns = 6
+const slot_columns = 3
+const log_row = 4
+const ground_row = 5
+const cells_ahead = 2
+
+const whole_bell: [Str; 3] = ["  ▄██▄  ", " ▐████▌ ", "▄██████▄"]
+const cracked_bell: [Str; 3] = ["  ▄█ ▄  ", " ▐█▛▗█▌ ", "▄██▙ ██▄"]
+const founder: [Str; 3] = [" o \\", "/|\\ \\", "/ \\  \\"]
+
+const bronze = Style { color: :numbered(220) }
+const timber = Style { color: :numbered(137) }
+const roller = Style { color: :numbered(215), bold: true }
+const about_to_drop = Style { color: :red, bold: true }
+
+pub fn draw(edit frame: Frame, haul: Haul) {
+  sledge = haul.sledge
+  for row, line in founder { frame.put(0, row + 1, line, Style {}) }
+  for row, line in if haul.is_cracked { cracked_bell } else { whole_bell } {
+    frame.put(11, row, line, bronze)
+  }
+
+  frame.put(cell_columns, 3, "▀▀▀▀▀▀▀▀▀▀▀▀▀▀▀▀▀▘", timber)
+  for slot, is_there in sledge.rollers {
+    style = if slot == 0 { about_to_drop } else { roller }
+    if is_there {
+      frame.put(cell_columns + slot * slot_columns, log_row, "(o)", style)
+    }
+  }
+
+  // The cell behind the tail, the three under the sledge, and then those ahead.
+  first = sledge.track.size - length - 1
+  for place in 0..=length {
+    if sledge.track.get(first + place) is some(stretch) {
+      draw_cell(edit frame, haul, place, stretch)
+    }
+  }
+
+  var cell = sledge.nose().cell, heading = sledge.nose().heading
+  course = haul.course()
+  for ahead in 0..cells_ahead {
+    cell = cell.step(heading)
+    if course.get(ahead) is some(stretch) { heading = stretch.heading }
+    draw_cell(edit frame, haul, length + 1 + ahead, Stretch { cell, heading })
+  }
+
+  draw_ropes(edit frame, haul)
+}
+
+fn draw_cell(edit frame: Frame, haul: Haul, place: Int, stretch: Stretch) {
+  column = place * cell_columns
+  ground = haul.village.ground(stretch.cell)
+  (text, color) = match pull_along(ground, stretch.heading) {
+    some(:forward) => ("> > > ", 173)
+    some(:back) => ("< < < ", 173)
+    none if ground is :mud => ("~~~~~~", 137)
+    none if ground is :grass => ("\"\"\"\"\"\"", 71)
+    none if ground is :tower_floor => ("++++++", 230)
+    none => ("▔▔▔▔▔▔", 180)
+  }
+
+  frame.put(column, ground_row, text, Style { color: :numbered(u8(color)) })
+  is_behind = place == 0
+  if ground.is_solid {
+    for row in 1..=log_row {
+      frame.put(column, row, "▒▒▒▒▒▒", Style { color: :numbered(131) })
+    }
+  } else if haul.log_at(stretch.cell) is not none {
+    frame.put(if is_behind { column + slot_columns } else { column }, log_row, "(o)", timber)
+  } else if haul.wedges.has(stretch.cell) {
+    frame.put(column, log_row, if is_behind { "    █◣" } else { "◢█" }, about_to_drop)
+  }
+}
+
+// A rope is drawn on the side that it pulls from.
+fn draw_ropes(edit frame: Frame, haul: Haul) {
+  if haul.is_roped(:forward) {
+    frame.put(0, 0, "♣────────────", Style { color: :numbered(151) })
+  }
+
+  if haul.is_roped(:back) {
+    frame.put(17, 0, "───────────────♣", Style { color: :numbered(151) })
+  }
+}

@@ -1,0 +1,24 @@
+import ./scenes { haul_on, play }
+
+fn picture(haul: Haul) -> List<Text> {
+  var frame = Frame.new((columns, rows))
+  draw(edit frame, haul)
+  frame.text().lines().map(line => Text(line.trim_end()))
+}
+
+test "the rollers slip back a slot with each heave, and drop out behind" {
+  var haul = haul_on(["@......", ".B.o..."])
+  expect picture(haul)[log_row] == "         (o)   (o)   (o)(o)"
+  play(edit haul, ">")
+  expect picture(haul)[log_row] == "      (o)   (o)   (o)(o)"
+  play(edit haul, ">")
+  expect picture(haul)[log_row] == "   (o)   (o)   (o)(o)"
+}
+
+test "it shows the slope, and the rope and wedge that hold the sledge" {
+  var haul = haul_on(["T@.....", ".B>>>>#"])
+  play(edit haul, "r>EEESw")
+  expect picture(haul)[0].starts_with("♣──")
+  expect picture(haul)[log_row].ends_with("◢█")
+  expect picture(haul)[ground_row] == "▔▔▔▔▔▔▔▔▔▔▔▔> > > > > > > > > > > >"
+}
