@@ -41,6 +41,13 @@ pub fn Game.undo(edit self) {
   if @past.pop() is some(before) { @haul = before }
 }
 
+// This can be undone too, unless the sledge is running.
+pub fn Game.start_over(edit self) {
+  @warning = none
+  before = replace(edit @haul, Haul.new(@haul.village.value))
+  if not before.is_running() { @past.push(before) }
+}
+
 pub type Stop = level | held | grounded | cracked
 
 pub data Forecast { cells: Int, stop: Stop }

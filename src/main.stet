@@ -6,9 +6,8 @@ import io
 import screen_io { ScreenIo }
 import terminal
 import extra/term_ui as ui
-import ./game { Game }
-import ./view { App }
-import ./villages
+import ./app { App }
+import ./view
 
 // Bringing Home the Bell: move a church bell through a steep village on log rollers.
 data Options is cli.Cli {}
@@ -31,7 +30,7 @@ fn run_on_screen(edit app: App) -> ui.Ending {
 
 fn main() -> u8 {
   _ = cli.read<Options>("bell") catch e { return cli.report(e) }
-  var app = App { game: Game.new(villages.all[0]) }
+  var app = App.new()
   ending = run_on_screen(edit app) catch e {
     return io.report(1, "bell: can't use the terminal: {e}")
   }

@@ -1,67 +1,129 @@
-// What the screen shows, and what each key does.
+// What the screen shows.
 import extra/term_ui as ui
-import extra/tui { Key, Style }
-import ./game { Game, forecast }
-import ./haul { Action, Haul, Refusal }
+import extra/tui { Style }
+import ./app { App, Visit }
+import ./game { forecast }
+import ./haul { Haul }
 import ./map_view
 import ./side_view
 import ./village
 import ./words
 
-// How long a runaway sledge takes to go one cell.
+const columns = 80
+const rows = 24
+
+// How long a runaway sledge takes to go one cell, and the hung bell to swing.
 const run_beat = 250ms
-
-table action_for(key: Key) -> Action? {
-  :up or :char('k')    => :walk(:north)
-  :down or :char('j')  => :walk(:south)
-  :left or :char('h')  => :walk(:west)
-  :right or :char('l') => :walk(:east)
-  :char(' ')           => :lift_or_lay
-  :char('z')           => :turn_log(:left)
-  :char('x')           => :turn_log(:right)
-  :char('w')           => :wedge
-  :char('r')           => :rope
-  :char('.')           => :wait
-  :enter               => :heave(:forward)
-  :char('b')           => :heave(:back)
-  else                 => none
-}
-
-// `refusal` is why the last key did nothing.
-pub data App { game: Game, refusal: Refusal? = none }
+const swing_beat = 600ms
 
 const muted = Style { color: :numbered(246) }
 const strong = Style { bold: true }
 const alarm = Style { color: :numbered(231), background: :numbered(124), bold: true }
 const caution = Style { color: :yellow, bold: true }
 
+const bronze = Style { color: :numbered(220), bold: true }
+
+const title_picture = """
+                ▄██▄
+               ▐████▌
+              ▄██████▄
+          ▀▀▀▀▀▀▀▀▀▀▀▀▀▀▀▀▀▘
+    (o)     (o)   (o)   (o)     (o)
+  """
+
+const swings: [[Str; 4]; 2] = [
+  ["═════════╦═════════", "      ▄██▛         ", "  ▄▄████▛    DING! ", "  ▀▀███▛           "],
+  ["═════════╦═════════", "         ▜██▄      ", " DONG!    ▜████▄▄  ", "           ▜███▀▀  "],
+]
+
 pub fn show(edit app: App) {
-  haul_screen(app)
-  if app.game.haul.is_running() and ui.every("run", run_beat) { app.game.run() }
-  if ui.is_pressed(:char('q')) { ui.quit() }
-  ui.on_event(event => {
-    :key(key, :plain) = event else return false
-    app.press(key)
-    true
+  ui.with_size((room_across, room_down) => {
+    // The game stands still while it doesn't fit, since a warning could be out of sight.
+    if room_across < columns or room_down < rows {
+      ui.text(
+        "The village needs {columns} columns and {rows} rows. Enlarge the window, or press q to quit."
+      )
+      if ui.is_pressed(:char('q')) { ui.quit() }
+      return
+    }
+
+    padding = (Size((room_across - columns) / 2), Size((room_down - rows) / 2))
+    ui.column(height: :fill, padding: padding, () => page(app))
+    if app.game().haul.is_running() and ui.every("run", run_beat) { app.run() }
+    ui.on_event(event => {
+      :key(key, :plain) = event else return false
+      app.press(key)
+      if app.has_quit { ui.quit() }
+      true
+    })
   })
 }
 
-fn App.press(edit self, key: Key) {
-  @refusal = none
-
-  // A warning takes only its own keys, so that a key that's held down can't answer it.
-  if @game.warning is not none {
-    if key is :char('y') { @game.confirm() }
-    if key is :char('n') | :escape { @game.decline() }
-  } else if key is :char('u') {
-    @game.undo()
-  } else if action_for(key) is some(action) {
-    @game.request(action) catch reason { @refusal = reason }
+fn page(app: App) {
+  if app.shows_help { return help_screen() }
+  match app.page {
+    :menu => menu_screen(app)
+    :haul => haul_screen(app)
   }
 }
 
+fn menu_screen(app: App) {
+  ui.column(height: :fill, gap: 1, padding: (2, 1), () => {
+    ui.label("B R I N G I N G   H O M E   T H E   B E L L", style: strong, align: :center)
+    ui.row(() => {
+      ui.spacer()
+      ui.text(title_picture, style: bronze, width: :fixed(37))
+      ui.spacer()
+    })
+
+    ui.text(words.story, align: :center)
+    ui.column(() => {
+      for index, visit in app.visits { menu_row(visit, index == app.selected) }
+    })
+
+    ui.spacer()
+    ui.label("↑ ↓ choose  Enter haul  ? help  q quit", style: muted, align: :center)
+  })
+}
+
+fn menu_row(visit: Visit, is_selected: Bool) {
+  haul = visit.game.haul
+  ui.row(style: Style { reverse: is_selected }, () => {
+    ui.label(" {haul.village.name}", style: strong, width: :fixed(16))
+    ui.label(haul.village.summary, width: :fill)
+    ui.label(
+      if visit.best is some(minutes) {
+        "{minutes} min {words.peals(minutes, haul.village.par)} "
+      } else if haul.minutes > 0 {
+        "under way "
+      } else {
+        ""
+      }
+    )
+  })
+}
+
+fn help_screen() {
+  ui.text(words.help)
+  ui.spacer()
+  ui.label("Press any key to go back.", style: muted)
+}
+
+fn ringing(haul: Haul) {
+  _ = ui.every("swing", swing_beat)
+  ui.overlay(:center, () => ui.panel("{haul.village.name} has its bell", padding: (3, 1), () => {
+    for line in swings[ui.elapsed().ms() / swing_beat.ms() % 2] {
+      ui.label(line, style: bronze, align: :center)
+    }
+
+    ui.label("")
+    ui.label("Home in {haul.minutes} minutes, against a par of {haul.village.par}.")
+    ui.label(words.peals(haul.minutes, haul.village.par), style: bronze, align: :center)
+  }))
+}
+
 fn haul_screen(app: App) {
-  haul = app.game.haul
+  haul = app.game().haul
   ui.row(() => {
     ui.label(haul.village.name, style: strong)
     ui.spacer()
@@ -74,8 +136,12 @@ fn haul_screen(app: App) {
     ui.column(width: :fill, () => status(haul))
   })
 
+  if haul.is_home() { ringing(haul) }
   ui.column(height: :fixed(2), () => message(app))
-  ui.label("Enter heave  Space lift/lay  z x angle  w wedge  r rope  u undo  q quit", style: muted)
+  ui.label(
+    "Enter heave  Space lift/lay  z x angle  w wedge  r rope  u undo  ? help  q menu",
+    style: muted,
+  )
 }
 
 fn status(haul: Haul) {
@@ -104,14 +170,19 @@ fn fact(name: Str, value: Str, needs_care: Bool) {
 }
 
 fn message(app: App) {
-  if app.game.warning is some(after) {
+  if app.game().warning is some(after) {
     ui.label(words.warning(forecast(after)), style: alarm)
     ui.label("Let it go?  y yes  n no", style: alarm)
-  } else if app.game.haul.is_running() {
+  } else if app.game().haul.is_running() {
     ui.label(words.refusal(:running), style: alarm)
+  } else if app.game().haul.is_cracked {
+    ui.label("The bell has cracked, and the founder isn't speaking to you.", style: alarm)
+    ui.label("u take it back  R start over", style: alarm)
+  } else if app.game().haul.is_home() {
+    ui.label("The bell is home!  n next village  R start over", style: strong)
   } else if app.refusal is some(reason) {
     ui.label(words.refusal(reason), style: caution)
   } else {
-    ui.text(app.game.haul.village.advice)
+    ui.text(app.game().haul.village.advice)
   }
 }

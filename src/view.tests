@@ -1,11 +1,27 @@
 // A Session runs the view with no terminal.
-import ./villages
 
-fn screen_after(keys: Str) -> Text {
-  var app = App { game: Game.new(villages.all[0]) }, session = ui.Session.new((80, 24))
-  session.send_keys(keys)
-  session.render((edit provider) => with ui.View = edit provider { show(edit app) }).text()
+type Sitting { app: App, session: ui.Session }
+
+fn sit_down(size: (Int, Int) = (80, 24)) -> Sitting {
+  var sitting = Sitting { app: App.new(), session: ui.Session.new(size) }
+  _ = sitting.press("")
+  sitting
 }
+
+// Returns the text on the screen afterward.
+fn Sitting.press(edit self, keys: Str) -> Text {
+  @session.send_keys(keys)
+  @session.render((edit provider) => with ui.View = edit provider { show(edit @app) }).text()
+}
+
+// The screen after these keys are typed in the first village.
+fn screen_after(keys: Str) -> Text {
+  var sitting = sit_down()
+  sitting.press("\r{keys}")
+}
+
+// Opens Church Hill, takes on a log, and heaves until the bell is at the foot of the slope.
+const to_the_hill = "jj\rhh llllj k\r\r\r\r"
 
 test "the arrows and hjkl both walk" {
   expect screen_after("\x1b[C\x1b[B\x1b[D\x1b[A\x1b[A") == screen_after("ljhkk")
@@ -21,4 +37,48 @@ test "the status counts the rollers, and says when a log is needed" {
   expect screen_after("").contains("3 under it, 2 needed") and screen_after("").contains("ready")
   expect screen_after("\r\r\r").contains("needs a log in front")
   expect screen_after("\r\r\r\r").contains("It would run short of rollers.")
+}
+
+test "a warning stays until it's answered, and yes lets the sledge run" {
+  var sitting = sit_down()
+  warned = sitting.press("{to_the_hill}\r")
+  expect warned.contains("It would run 1 cell and come to rest.")
+  expect sitting.press("\r\r lwru") == warned
+  expect sitting.press("n").contains("would let it run")
+    and not sitting.press("y").contains("running")
+  expect sitting.press("\ry").contains("It's running away!")
+  sitting.session.advance(run_beat)
+  expect sitting.press("").contains("no pull either way")
+}
+
+test "a haul is kept while the player is in the menu, and starting over can be undone" {
+  expect screen_after("llq").contains("under way")
+  expect screen_after("llqj\rlqk\r") == screen_after("ll")
+  expect screen_after("llR") == screen_after("") and screen_after("llRu") == screen_after("ll")
+}
+
+test "help is shown whole, and any key goes back" {
+  expect screen_after("?").contains("Time passes only when you act.")
+  expect not screen_after("?").contains("…") and screen_after("?l") == screen_after("")
+}
+
+test "no village's advice or summary is cut short" {
+  var sitting = sit_down()
+  expect not sitting.press("j".repeat(each(0..sitting.app.visits.size))).contains("…")
+  expect not sitting.press("\r").contains("…")
+}
+
+test "the game waits while the window is too small" {
+  var sitting = sit_down(each((79, 24), (80, 23)))
+  expect sitting.press("\rll").contains("needs 80 columns") and sitting.app.page is :menu
+  _ = sitting.press("q")
+  expect sitting.session.has_quit()
+}
+
+test "any keys can be pressed on a screen of any size" (choices: List<u8>, across: u8, down: u8) {
+  keys = "hjkl \r\r\rbzxwr.uynRq?".char_list()
+  var sitting = sit_down()
+  for choice in choices { _ = sitting.press("{keys[Int(choice) % keys.size]}") }
+  sitting.session.resize((Int(across), Int(down)))
+  _ = sitting.press("")
 }

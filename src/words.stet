@@ -1,6 +1,41 @@
 // What the game says to the player.
 import ./game { Forecast, Game, Stop }
-import ./haul { Haul, Obstacle, Refusal }
+import ./haul { Haul, Obstacle, Refusal, rope_length }
+
+pub const story = """
+  The new bell is out of its mold, and weighs far too much to lift.
+  The founder has the lever. You have the logs.
+  """
+
+pub const help = """
+  Get the bell ▟▙ onto the ++ under the church tower.
+
+  Arrows, hjkl  walk                      Enter  have the founder heave
+  Space         lift or lay a log         b      have him heave it back
+  z  x          turn the log underfoot    .      wait a minute
+  w             set or pull a wedge       u      undo
+  r             tie or untie at a tree ♣  R      start over      q  menu
+
+  Rollers  go one cell while the sledge goes two, and drop out behind. Lay them
+           on the dots ahead. The bell needs 2 under it in a lane, 3 on grass
+           and 4 in mud ~~. If it's aground, walk into it with a log.
+  Corners  The sledge swings square to each log that it rides onto, by half a
+           corner at most. The dots show where it will go.
+  Slopes   Their arrows point downhill. With the bell on one, the sledge runs
+           unless it's held, and a crash cracks the bell. You're warned first.
+  Wedges   stop the sledge. Set one in the cell just downhill of it.
+  Ropes    reach {rope_length} cells from the bell, and hold while their tree is uphill.
+           The founder can heave either way on a rope.
+  Carts Θ  block the way, and knock loose logs off the road.
+
+  Par earns ♪♪♪, and half as long again earns ♪♪. Time passes only when you act.
+  """
+
+pub fn peals(minutes: Int, par: Int) -> Str {
+  if minutes <= par { "♪♪♪" } else if 2 * minutes <= 3 * par { "♪♪" } else { "♪" }
+}
+
+expect [100, 101, 150, 151].map(minutes => peals(minutes, 100).char_count()) == [3, 2, 2, 1]
 
 pub table refusal(reason: Refusal) -> Str {
   :no_way_through       => "You can't get through there."

@@ -1,6 +1,4 @@
 // Types into the built program, PROGRAM, on a terminal of its own, and checks what it draws.
-//
-// Keep this to starting, a key or two and quitting. Test whole screens with a ui.Session.
 import exec
 import net
 import settings
@@ -28,10 +26,13 @@ fn main() {
   :started(child) = exec.start(program, options) else panic("it didn't start")
   terminal = Exec.stream(child, :input) else panic("it has no terminal")
   var screen = tui.Pane.new(80, 24, 0)
-  wait_for(terminal, edit screen, "0 min")
-  terminal.add("l".bytes)
-  wait_for(terminal, edit screen, "1 min")
-  terminal.add("q".bytes)
+  wait_for(terminal, edit screen, "Foundry Green")
+
+  // Heave until the founder wants a log.
+  terminal.add("\r\r\r\r".bytes)
+  wait_for(terminal, edit screen, "6 min, par 150")
+  wait_for(terminal, edit screen, "needs a log in front")
+  terminal.add("qq".bytes)
 
   // Read to the end, since it can't end while the terminal's buffer is full.
   while tasks.limit_waits(10s, () => terminal.next()) is not none {}

@@ -1,0 +1,104 @@
+// Which page is showing, and what each key does there.
+import extra/tui { Key }
+import ./game { Game }
+import ./haul { Action, Refusal }
+import ./villages
+
+pub type Page = menu | haul
+
+// A village keeps its haul while the player is elsewhere. `best` is the quickest that was finished.
+pub data Visit { game: Game, best: Int? = none }
+
+pub type App {
+  pub readonly visits: List<Visit>,
+  pub readonly selected: Size = 0,
+  pub readonly page: Page = :menu,
+  pub readonly shows_help: Bool = false,
+  // Why the last key did nothing.
+  pub readonly refusal: Refusal? = none,
+  pub readonly has_quit: Bool = false,
+}
+
+table action_for(key: Key) -> Action? {
+  :up or :char('k')    => :walk(:north)
+  :down or :char('j')  => :walk(:south)
+  :left or :char('h')  => :walk(:west)
+  :right or :char('l') => :walk(:east)
+  :char(' ')           => :lift_or_lay
+  :char('z')           => :turn_log(:left)
+  :char('x')           => :turn_log(:right)
+  :char('w')           => :wedge
+  :char('r')           => :rope
+  :char('.')           => :wait
+  :enter               => :heave(:forward)
+  :char('b')           => :heave(:back)
+  else                 => none
+}
+
+pub fn App.new() -> App {
+  App { visits: villages.all.map(village => Visit { game: Game.new(village) }) }
+}
+
+pub fn App.game(self) -> read Game { @visits[@selected].game }
+
+pub fn App.press(edit self, key: Key) {
+  @refusal = none
+  if @shows_help {
+    @shows_help = false
+  } else if key is :char('?') {
+    @shows_help = true
+  } else if @page is :menu {
+    @press_in_menu(key)
+  } else {
+    @press_in_haul(key)
+  }
+
+  @note_best()
+}
+
+pub fn App.run(edit self) {
+  @visits[@selected].game.run()
+  @note_best()
+}
+
+fn App.press_in_menu(edit self, key: Key) {
+  match key {
+    :up | :char('k') => @move_selection(-1)
+    :down | :char('j') => @move_selection(1)
+    :enter | :char(' ') => @page = :haul
+    :char('q') => @has_quit = true
+    else => {}
+  }
+}
+
+fn App.move_selection(edit self, by: Int) { @selected = (@selected + by).floor_mod(@visits.size) }
+
+fn App.press_in_haul(edit self, key: Key) {
+  edit game = @visits[@selected].game
+
+  // A warning takes only its own keys, so that a key that's held down can't answer it.
+  if game.warning is not none {
+    if key is :char('y') { game.confirm() }
+    if key is :char('n') | :char('q') | :escape { game.decline() }
+    return
+  }
+
+  match key {
+    :char('u') | :backspace => game.undo()
+    :char('R') => game.start_over()
+    :char('q') | :escape => @page = :menu
+    :char('n') if game.haul.is_home() => {
+      @page = :menu
+      @move_selection(1)
+    }
+    else => if action_for(key) is some(action) {
+      game.request(action) catch reason { @refusal = reason }
+    }
+  }
+}
+
+fn App.note_best(edit self) {
+  edit visit = @visits[@selected]
+  minutes = visit.game.haul.minutes
+  if visit.game.haul.is_home() { visit.best = min(visit.best else minutes, minutes) }
+}
