@@ -2,6 +2,7 @@
 import extra/tui { Key }
 import ./game { Game }
 import ./haul { Action, Refusal }
+import ./village { Village }
 import ./villages
 
 pub type Page = menu | haul
@@ -35,9 +36,11 @@ table action_for(key: Key) -> Action? {
   else                 => none
 }
 
-pub fn App.new() -> App {
-  App { visits: villages.all.map(village => Visit { game: Game.new(village) }) }
+pub fn App.of(choices: [Village]) -> App {
+  App { visits: choices.map(village => Visit { game: Game.new(village) }) }
 }
+
+pub fn App.new() -> App { App.of(villages.all) }
 
 pub fn App.game(self) -> read Game { @visits[@selected].game }
 

@@ -17,6 +17,15 @@ pub fn Game.new(village: Village) -> Game { Game.of(Haul.new(village)) }
 // The action is tried on a copy, so every way of letting the sledge go is caught: pulling a wedge,
 // untying, heaving onto a slope or past a tree, or jacking it back onto its rollers.
 pub fn Game.request(edit self, action: Action) {
+  // **Always warned.** No action sets the sledge running, or leaves it newly unheld on a slope,
+  // without a yes.
+  claim if @haul.is_running() { (old @haul).is_running() }
+  claim if @haul.is_loose() { (old @haul).is_loose() }
+  claim if fails or @warning is not none { identical(@haul, old @haul) }
+
+  // There are no false alarms.
+  claim if @warning is some(after) { after.is_loose() }
+
   @warning = none
   var after = copy @haul
   after.act(action)
@@ -31,7 +40,11 @@ pub fn Game.confirm(edit self) {
   if @warning.take() is some(after) { @past.push(replace(edit @haul, after)) }
 }
 
-pub fn Game.decline(edit self) { @warning = none }
+pub fn Game.decline(edit self) {
+  claim identical(@haul, old @haul) and @warning is none
+
+  @warning = none
+}
 
 pub fn Game.run(edit self) { @haul.run() }
 

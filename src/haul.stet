@@ -50,6 +50,21 @@ pub type Haul {
   pub readonly is_cracked: Bool = false,
   pub readonly minutes: Int = 0,
 }
+  // **Nothing is lost or made.**
+  claim every method { @log_count() == (old self).log_count() }
+  claim @wedges.size <= @village.wedges and @ropes.size <= @village.ropes
+
+  // **Enough rollers.** However the sledge is moved, it stood on enough, and never on fewer than
+  // two.
+  claim every method {
+    if @sledge.track != (old self).sledge.track {
+      (old self).has_enough_rollers() and (old self).sledge.roller_count() >= 2
+    }
+  }
+
+spec fn Haul.log_count(self) -> Int {
+  @logs.size + @sledge.roller_count() + if @is_carrying { 1 } else { 0 }
+}
 
 pub fn Haul.new(village: Village) -> Haul {
   [player] = village.cells_marked('@') else panic("a plan needs one player")
@@ -145,6 +160,35 @@ pub fn Haul.is_running(self) -> Bool { @is_loose() and @has_enough_rollers() and
 
 // Lets a running sledge go one cell. That's too quick for the player, the carts or the clock.
 pub fn Haul.run(edit self) {
+  // **It runs downhill unless held.**
+  claim if (old self).downhill() is some(way)
+      and (old self).has_enough_rollers()
+      and not (old self).is_over() {
+    spec was = old self
+    if was.is_held(way) {
+      @sledge == was.sledge and not @is_cracked
+    } else if was.obstacle(way) == :cart {
+      @is_cracked
+    } else {
+      @sledge.bell().cell == was.sledge.bell_after(way)
+    }
+  }
+
+  claim if (old self).downhill() is none { @sledge == old @sledge }
+
+  // It never runs onto a wedge or into a wall, or away from a tree that it's tied to.
+  claim if @sledge.track.size > old @sledge.track.size {
+    not @wedges.has(@sledge.nose().cell) and not @village.ground(@sledge.nose().cell).is_solid
+  }
+
+  claim if @sledge.track.size < old @sledge.track.size {
+    not @wedges.has(@sledge.tail().cell) and not @village.ground(@sledge.tail().cell).is_solid
+  }
+
+  claim every tree in @ropes {
+    tree.distance_squared(@sledge.bell().cell) <= tree.distance_squared((old @sledge).bell().cell)
+  }
+
   if not @is_running() { return }
   way = @downhill() else panic("a running sledge is on a slope")
   if @obstacle(way) == :cart {
@@ -158,6 +202,9 @@ pub fn Haul.run(edit self) {
 }
 
 pub fn Haul.act(edit self, action: Action) {
+  claim if fails { identical(self, old self) }
+  claim if action is not :heave(_) { @sledge.track == old @sledge.track }
+
   if @is_over() { fail Refusal.over }
   if @is_running() { fail Refusal.running }
   minutes = match action {
@@ -188,6 +235,8 @@ fn Haul.walk(edit self, heading: Heading) -> Int {
 
 // The founder raises a grounded sledge just enough for the player to push a log under it.
 fn Haul.jack_up(edit self) -> Int {
+  require @is_carrying
+
   @sledge.add_roller()
   @is_carrying = false
   jack_minutes
@@ -255,6 +304,8 @@ fn Haul.heave(edit self, way: Way) -> Int {
 
 // Moves the sledge one cell, onto any log that lies there. The way has to be clear.
 fn Haul.roll(edit self, way: Way) {
+  proved require @has_enough_rollers()
+
   next = @sledge.next_cell(way) else panic("the way isn't clear")
   left = if way is :forward { @sledge.tail() } else { @sledge.nose() }
   met = @find_log(next)

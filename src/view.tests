@@ -1,4 +1,5 @@
 // A Session runs the view with no terminal.
+import ./village { Village }
 
 type Sitting { app: App, session: ui.Session }
 
@@ -81,4 +82,35 @@ test "any keys can be pressed on a screen of any size" (choices: List<u8>, acros
   for choice in choices { _ = sitting.press("{keys[Int(choice) % keys.size]}") }
   sitting.session.resize((Int(across), Int(down)))
   _ = sitting.press("")
+}
+
+test "a rope and a wedge are both named as holding the sledge" {
+  var sitting = sit_down()
+  expect sitting.press("k\rr\r\r\rlllljw").contains("pulls on, held by rope & wedge")
+}
+
+test "a runaway that crashes ends the haul, and undo mends the bell" {
+  var sitting = Sitting {
+    ..sit_down(),
+    app: App.of([Village { name: "Brink", plan: ["@.....", ".B>>>#"] }]),
+  }
+
+  expect sitting.press("\r\r").contains("CRASH")
+  _ = sitting.press("y")
+  sitting.session.advance(run_beat)
+  expect sitting.press("").contains("The bell has cracked")
+  expect sitting.press("u").contains("would let it run")
+}
+
+test "the bell rings when it's home, and the menu keeps the best time" {
+  var sitting = Sitting {
+    ..sit_down(),
+    app: App.of([Village { name: "Near", par: 2, plan: ["@...", ".BX."] }]),
+  }
+
+  expect sitting.press("\r\r").contains("DING!")
+  sitting.session.advance(swing_beat)
+  expect sitting.press("\r").contains("DONG!")
+  expect sitting.press("R..\r").contains("Home in 4 minutes")
+  expect sitting.press("n").contains("2 min ♪♪♪")
 }

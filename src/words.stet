@@ -74,10 +74,10 @@ pub fn warning(forecast: Forecast) -> Text {
 }
 
 table obstacle_name(obstacle: Obstacle) -> Str {
-  :wall       => "a wall"
-  :wedge      => "a wedge"
-  :log_end_on => "a log"
-  :cart       => "a cart"
+  :wall       => "wall"
+  :wedge      => "wedge"
+  :log_end_on => "log"
+  :cart       => "cart"
 }
 
 // Says what keeps the sledge from running, or that nothing does.
@@ -86,12 +86,12 @@ pub fn hold(haul: Haul) -> Text {
   pull = if way is :forward { "pulls on" } else { "pulls back" }
   if haul.is_loose() { return "{pull}, NOT HELD" }
   var holds = List<Str>()
-  if haul.is_roped(way) { holds.push("a rope") }
+  if haul.is_roped(way) { holds.push("rope") }
   if haul.obstacle(way) is some(obstacle) and obstacle != :cart {
     holds.push(obstacle_name(obstacle))
   }
 
-  "{pull}, held by {holds.join(" and ")}"
+  "{pull}, held by {holds.join(" & ")}"
 }
 
 // What would come of a heave now.
@@ -103,7 +103,8 @@ pub fn next_heave(haul: Haul) -> Str {
       :grounded => "aground"
       :needs_a_log => "needs a log in front"
       :rope_at_its_end => "the rope is at its end"
-      else => "no"
+      :running => "it's running"
+      else => "all done"
     }
   }
 

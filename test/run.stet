@@ -1,4 +1,4 @@
-// Types into the built program, PROGRAM, on a terminal of its own, and checks what it draws.
+// Plays the first village through the built program, PROGRAM, on a terminal of its own.
 import exec
 import net
 import settings
@@ -32,6 +32,13 @@ fn main() {
   terminal.add("\r\r\r\r".bytes)
   wait_for(terminal, edit screen, "6 min, par 150")
   wait_for(terminal, edit screen, "needs a log in front")
+
+  // Carry logs round to the front, turn twice, and bring the bell in.
+  terminal.add("hhh lllllj \r\rhhhj lkllllj \r\r\r\rhhhj lllkllllj z".bytes)
+  terminal.add(
+    "\r\rhhhj lkllkll \r\rhhhjjj lllllkkkk x\r\r\r\rhjj lllllk \r\rhhhj lkllllj \r\r".bytes
+  )
+  wait_for(terminal, edit screen, "Home in 137 minutes")
   terminal.add("qq".bytes)
 
   // Read to the end, since it can't end while the terminal's buffer is full.
