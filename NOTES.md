@@ -19,6 +19,7 @@
 - The founder refuses a heave that would leave too few rollers, so only a runaway can ground the sledge.
 - Only the ground under the bell counts, for slopes, for the rollers needed and for getting home. A sledge that points straight across a slope isn't pulled.
 - A runaway has no momentum. It stops on the level, at a wedge or an end-on log, when a rope takes hold or when it's short of rollers. Reaching a cart or anything solid while still on the slope cracks the bell.
+- Two solid cells that touch at a corner are one wall. Nor can the sledge go between a cart and a wall or another cart that it touches at a corner. It can round a single corner.
 - A wall or an end-on log that the sledge already rests against holds it, as a wedge does. A cart doesn't.
 - The warning also comes before heaving onto a slope unheld or past the tree that holds it, and before jacking up an unheld sledge. It takes only y, or n, q or Esc for no.
 - A wedge doesn't follow the sledge, so a climb needs a rope. A descent can be made by letting it run onto a wedge.

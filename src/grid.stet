@@ -16,6 +16,12 @@ pub table Heading | dx: Int | dy: Int {
 
 pub fn Cell.step(self, heading: Heading) -> Cell { Cell { x: @x + heading.dx, y: @y + heading.dy } }
 
+// The two cells that a diagonal step from here goes between. For a straight step, they're just its
+// two ends.
+pub fn Cell.flanks(self, to: Cell) -> (Cell, Cell) {
+  (Cell { x: to.x, y: @y }, Cell { x: @x, y: to.y })
+}
+
 pub fn Cell.distance_squared(self, other: Cell) -> Int {
   (@x - other.x).pow(2) + (@y - other.y).pow(2)
 }

@@ -98,17 +98,22 @@ fn Haul.is_littered(self, cell: Cell) -> Bool { @find_log(cell) is not none or @
 
 fn Haul.has_cart(self, cell: Cell) -> Bool { @carts.any(cart => cart.cell == cell) }
 
+fn Haul.is_filled(self, cell: Cell) -> Bool { @village.ground(cell).is_solid or @has_cart(cell) }
+
 pub fn Haul.is_walkable(self, cell: Cell) -> Bool {
-  not @village.ground(cell).is_solid and not @sledge.covers(cell) and not @has_cart(cell)
+  not @is_filled(cell) and not @sledge.covers(cell)
 }
 
 pub fn Haul.obstacle(self, way: Way) -> Obstacle? {
   next = @sledge.next_cell(way) else return :wall
-  if @village.ground(next).is_solid { return :wall }
-  if @wedges.has(next) { return :wedge }
-  if @has_cart(next) { return :cart }
   leading = if way is :forward { @sledge.nose() } else { @sledge.tail() }
-  if @heading_over(next, leading.heading) is none { :log_end_on } else { none }
+  if @village.bars(leading.cell, next) { return :wall }
+  if @wedges.has(next) { return :wedge }
+  if @heading_over(next, leading.heading) is none { return :log_end_on }
+
+  // Carts come last, so that one that's passing can't hide what holds the sledge.
+  (one, other) = leading.cell.flanks(next)
+  if @has_cart(next) or @is_filled(one) and @is_filled(other) { :cart } else { none }
 }
 
 // Where the sledge would point after entering this cell, or none if a log lies end on there.
@@ -121,7 +126,7 @@ pub fn Haul.course(self) -> List<Stretch> {
   var course = List<Stretch>(), last = @sledge.nose()
   while course.size < course_length {
     cell = last.cell.step(last.heading)
-    if @village.ground(cell).is_solid or @wedges.has(cell) { break }
+    if @village.bars(last.cell, cell) or @wedges.has(cell) { break }
     heading = @heading_over(cell, last.heading) else break
     last = Stretch { cell, heading }
     course.push(last)

@@ -215,3 +215,36 @@ test "a runaway that meets a cart cracks the bell" {
   _ = run_out(edit haul)
   expect haul.is_cracked and haul.sledge.nose().cell == at(4, 1)
 }
+
+test "the sledge can't slip between two walls that touch at a corner, and the dots stop there" {
+  var haul = haul_on(["...@..", each(".B.o#.", ".B.ow."), each("...%..", "...T.."), "......"])
+  play(edit haul, "SxN>")
+  before = copy haul
+  expect play(edit haul, ">") fails :blocked(:wall)
+  expect haul == before and haul.course().is_empty()
+}
+
+test "it can round the corner of one wall, as the player can" {
+  var haul = haul_on(each(["...@..", ".B.o#.", "......"], ["...@..", ".B.o..", "...#.."]))
+  play(edit haul, "SxN>")
+  expect haul.course().map(stretch => stretch.cell) == [at(4, 2)]
+  play(edit haul, ">")
+  expect haul.sledge.nose().cell == at(4, 2)
+}
+
+test "a runaway cracks the bell on two walls that touch at a corner" {
+  var haul = haul_on(["....@..", ".B>>o#.", "....#..", "......."])
+  play(edit haul, "SxN>")
+  expect run_out(edit haul) == 1 and haul.is_cracked and haul.sledge.nose().cell == at(4, 1)
+}
+
+test "it waits for a cart that touches a wall or another cart at a corner" {
+  var haul = haul_on(["...@..", ".B.oE.", each("...#..", "...E.."), "......"])
+  expect play(edit haul, "SxN>>") fails :blocked(:cart)
+}
+
+test "a log that lies end on still holds the sledge while a cart stands beside it" {
+  var haul = haul_on(["...@..", ".B>oE.", "...#o.", "......"])
+  play(edit haul, "SxNEESSWzE>")
+  expect haul.obstacle(:forward) == :log_end_on and not haul.is_loose()
+}

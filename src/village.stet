@@ -65,6 +65,12 @@ pub fn Village.ground(self, cell: Cell) -> Ground {
   Ground.all.first_where(ground => ground.mark == mark) else panic("a plan has an unknown mark")
 }
 
+// Whether something solid bars a step. Two solid cells that touch at a corner are one wall.
+pub fn Village.bars(self, from: Cell, to: Cell) -> Bool {
+  (one, other) = from.flanks(to)
+  @ground(to).is_solid or @ground(one).is_solid and @ground(other).is_solid
+}
+
 pub fn Village.cells_marked(self, mark: u8) -> List<Cell> {
   var cells = List<Cell>()
   for y, row in @plan {

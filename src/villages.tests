@@ -1,7 +1,7 @@
 import ./game { Game }
 import ./grid { Cell, Heading }
 import ./hand { Direction, follow }
-import ./village { fall_of, height, width }
+import ./village { Village, fall_of, height, width }
 
 fn route(name: Str) -> List<Direction> {
   match name {
@@ -96,4 +96,19 @@ test "slopes that fall different ways never touch" {
       }
     }
   }
+}
+
+test "in High Tor the sledge can't get through the corner of the hedge" {
+  var game = Game.new(all[5])
+  follow(edit game, route("High Tor")[..11])
+  follow(edit game, [:haul_to(23, 10, :northeast), :haul_to(24, 9, :northeast)])
+  expect game.request(:heave(:forward)) fails :blocked(:wall)
+}
+
+test "in Crook Lane it can't get between the houses behind the tower" {
+  // The bell starts by the tower here, since the lane would bring it home first.
+  plan = all[1].plan.map(row => row.replace("B", ".").replace("XXX,,####", "XXB.o####"))
+  var game = Game.new(Village { ..all[1], plan })
+  follow(edit game, [:haul_to(32, 7, :southeast)])
+  expect game.request(:heave(:forward)) fails :blocked(:wall)
 }
