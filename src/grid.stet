@@ -1,4 +1,5 @@
 // Places and directions on a village's map. x grows to the east, and y to the south.
+import ./terms
 
 pub data Cell { x: Int, y: Int }
 
@@ -14,7 +15,11 @@ pub table Heading | dx: Int | dy: Int {
   northeast       | 1       | -1
 }
 
-pub fn Cell.step(self, heading: Heading) -> Cell { Cell { x: @x + heading.dx, y: @y + heading.dy } }
+pub fn Cell.step(self, heading: Heading) -> Cell {
+  claim terms.is_step(self, heading, result)
+
+  Cell { x: @x + heading.dx, y: @y + heading.dy }
+}
 
 // The two cells that a diagonal step from here goes between. For a straight step, they're just its
 // two ends.

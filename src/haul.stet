@@ -3,6 +3,7 @@ import ./cart { Cart }
 import ./grid { Cell, Heading }
 import ./log { Log, square_to }
 import ./sledge { Sledge, Stretch, Way }
+import ./terms
 import ./village { Village, pull_along }
 
 const heave_minutes = 2
@@ -54,12 +55,9 @@ pub type Haul {
   claim every method { @log_count() == (old self).log_count() }
   claim @wedges.size <= @village.wedges and @ropes.size <= @village.ropes
 
-  // **Enough rollers.** However the sledge is moved, it stood on enough, and never on fewer than
-  // two.
+  // **Enough rollers.** However the sledge is moved, it stood on enough.
   claim every method {
-    if @sledge.track != (old self).sledge.track {
-      (old self).has_enough_rollers() and (old self).sledge.roller_count() >= 2
-    }
+    if @sledge.track != (old self).sledge.track { terms.has_enough_rollers(old self) }
   }
 
 spec fn Haul.log_count(self) -> Int {
@@ -87,7 +85,12 @@ pub fn Haul.spare_wedges(self) -> Int { @village.wedges - @wedges.size }
 pub fn Haul.spare_ropes(self) -> Int { @village.ropes - @ropes.size }
 
 pub fn Haul.rollers_needed(self) -> Int { @village.ground(@sledge.bell().cell).rollers }
-pub fn Haul.has_enough_rollers(self) -> Bool { @sledge.roller_count() >= @rollers_needed() }
+
+pub fn Haul.has_enough_rollers(self) -> Bool {
+  claim result == terms.has_enough_rollers(self)
+
+  @sledge.roller_count() >= @rollers_needed()
+}
 
 fn Haul.find_log(self, cell: Cell) -> Size? { @logs.find_where(log => log.cell == cell) }
 

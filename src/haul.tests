@@ -13,6 +13,13 @@ test "walls, the sledge and the edge of the map stop the player, and take no tim
   expect haul == before
 }
 
+test "houses, the church, hedges, water and trees stop the player and the sledge alike" {
+  mark = each("#", "C", "%", "w", "T")
+  var haul = haul_on(["..@{mark}", ".B.{mark}"])
+  expect play(edit haul, "E") fails :no_way_through
+  expect play(edit haul, ">") fails :blocked(:wall)
+}
+
 test "the player carries one log at a time, and a cell holds one" {
   var haul = haul_on(["@oo.", ".B.."])
   expect play(edit haul, "o") fails :no_log_here

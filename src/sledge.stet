@@ -52,6 +52,10 @@ pub fn Sledge.bell_after(self, way: Way) -> Cell {
 
 pub fn Sledge.roller_count(self) -> Int { @rollers.count(is_there => is_there) }
 
+pub spec fn one_if(is_so: Bool) -> Int {
+  if is_so { 1 } else { 0 }
+}
+
 // Whether there's a roller this many half cells from the start of the track.
 pub spec fn Sledge.has_roller_at(self, half_cells: Int) -> Bool {
   slot = half_cells - 2 * (@track.size - length)
@@ -63,6 +67,8 @@ pub spec fn Sledge.has_roller_at(self, half_cells: Int) -> Bool {
 pub fn Sledge.advance(edit self, heading: Heading, meets_log: Bool) -> Stretch? {
   claim @track.size == old @track.size + 1
   claim (result is not none) == (old @rollers)[0]
+  claim @roller_count() + one_if(result is not none)
+    == (old self).roller_count() + one_if(meets_log)
 
   left = @tail()
   [last, a, b, c, d, e] = @rollers
@@ -77,6 +83,8 @@ pub fn Sledge.retreat(edit self, meets_log: Bool) -> Stretch? {
 
   claim @track.size == old @track.size - 1
   claim (result is not none) == (old @rollers)[slots - 1]
+  claim @roller_count() + one_if(result is not none)
+    == (old self).roller_count() + one_if(meets_log)
 
   left = @nose()
   [a, b, c, d, e, first] = @rollers

@@ -1,6 +1,7 @@
 // The lie of the land in one village, which never changes during a haul.
 import ./grid { Cell, Heading }
 import ./sledge { Way }
+import ./terms
 
 // Every village is this many cells wide and tall.
 pub const width = 40
@@ -59,6 +60,21 @@ pub data Village {
 
 // A hedge runs all around the map.
 pub fn Village.ground(self, cell: Cell) -> Ground {
+  // **The map is read as it's marked.**
+  spec marked = terms.mark_at(self, cell)
+  claim result.is_solid == terms.is_solid(self, cell)
+  claim result.rollers == terms.rollers_needed(self, cell)
+  claim (result is :tower_floor) == (marked == 'X')
+  claim (result is :tree) == (marked == 'T')
+  claim (result is :road) == (marked is '=' | 'E' | 'S')
+  claim fall_of(result) == match marked {
+    '>' => some(Heading.east)
+    'v' => some(Heading.south)
+    '<' => some(Heading.west)
+    '^' => some(Heading.north)
+    else => none
+  }
+
   mark = @plan.get(cell.y)?.get(cell.x) else return :hedge
   if mark is '@' | 'B' | 'o' { return :lane }
   if mark is 'E' | 'S' { return :road }
@@ -67,6 +83,8 @@ pub fn Village.ground(self, cell: Cell) -> Ground {
 
 // Whether something solid bars a step. Two solid cells that touch at a corner are one wall.
 pub fn Village.bars(self, from: Cell, to: Cell) -> Bool {
+  claim result == terms.is_walled_off(self, from, to)
+
   (one, other) = from.flanks(to)
   @ground(to).is_solid or @ground(one).is_solid and @ground(other).is_solid
 }
