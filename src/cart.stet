@@ -1,11 +1,11 @@
 // A cart plies up and down one straight road.
-import ./grid { Cell, Heading }
+import ./grid { Cell, Side }
 
 // How many minutes a carter waits before turning back. Otherwise a cart and the sledge could face
 // each other for ever.
 const patience = 3
 
-pub data Cart { cell: Cell, heading: Heading, waited: Int = 0 }
+pub data Cart { cell: Cell, heading: Side, waited: Int = 0 }
 
 pub fn Cart.ahead(self) -> Cell { @cell.step(@heading) }
 

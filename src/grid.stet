@@ -15,6 +15,9 @@ pub table Heading | dx: Int | dy: Int {
   northeast       | 1       | -1
 }
 
+// The player and the carts only go these ways, so they can't slip past a corner.
+pub type Side = Heading where it is :north | :east | :south | :west
+
 pub fn Cell.step(self, heading: Heading) -> Cell {
   claim terms.is_step(self, heading, result)
 

@@ -1,8 +1,8 @@
 // One haul through one village: where everything is, and what the player may do about it.
 import ./cart { Cart }
-import ./grid { Cell, Heading }
+import ./grid { Cell, Heading, Side }
 import ./log { Log, square_to }
-import ./sledge { Sledge, Stretch, Way }
+import ./sledge { Sledge, Stretch, Way, one_if }
 import ./terms
 import ./village { Village, pull_along }
 
@@ -11,7 +11,7 @@ const jack_minutes = 15
 pub const rope_length = 7
 const course_length = 9
 
-pub type Action = walk(Heading) | lift_or_lay | turn_log(Turn) | wedge | rope | heave(Way) | wait
+pub type Action = walk(Side) | lift_or_lay | turn_log(Turn) | wedge | rope | heave(Way) | wait
 
 pub table Turn | eighths: Int {
   left         | -1
@@ -60,6 +60,15 @@ pub type Haul {
     if @sledge.track != (old self).sledge.track { terms.has_enough_rollers(old self) }
   }
 
+  // **Nothing passes through anything.** A cell holds one thing, and the player can only share it
+  // with a log or a wedge. No step of the sledge's track goes through a wall.
+  claim every cell: Cell { terms.bulk_at(self, cell) + terms.litter_at(self, cell) <= 1 }
+  claim terms.bulk_at(self, @player) == 0
+  claim every i in 1..@sledge.track.size {
+    not terms.is_walled_off(@village, @sledge.track[i - 1].cell, @sledge.track[i].cell)
+      and terms.is_gentle_bend(@sledge.track[i - 1].heading, @sledge.track[i].heading)
+  }
+
 spec fn Haul.log_count(self) -> Int {
   @logs.size + @sledge.roller_count() + if @is_carrying { 1 } else { 0 }
 }
@@ -67,14 +76,32 @@ spec fn Haul.log_count(self) -> Int {
 pub fn Haul.new(village: Village) -> Haul {
   [player] = village.cells_marked('@') else panic("a plan needs one player")
   [bell] = village.cells_marked('B') else panic("a plan needs one bell")
-  Haul {
-    village: Frozen.of(village),
-    sledge: Sledge.new(bell),
-    player,
-    logs: village.cells_marked('o').map(cell => Log { cell, angle: :upright }),
-    carts: village.cells_marked('E').map(cell => Cart { cell, heading: :east })
-      + village.cells_marked('S').map(cell => Cart { cell, heading: :south }),
+  if not (village.is_bare(bell.step(:west)) and village.is_bare(bell.step(:east))) {
+    panic("a plan needs room for the sledge")
   }
+
+  logs = village.cells_marked('o').map(cell => Log { cell, angle: :upright })
+  carts = carts_marked(village, 'E', :east) + carts_marked(village, 'S', :south)
+  prove terms.mark_at(village, player) == '@' and terms.mark_at(village, bell) == 'B'
+  prove every cell: Cell {
+    logs.count(log => log.cell == cell) == one_if(terms.mark_at(village, cell) == 'o')
+  }
+
+  prove every cell: Cell {
+    carts.count(cart => cart.cell == cell) == one_if(terms.mark_at(village, cell) is 'E' | 'S')
+  }
+
+  Haul { village: Frozen.of(village), sledge: Sledge.new(bell), player, logs, carts }
+}
+
+fn carts_marked(village: Village, mark: u8, heading: Side) -> List<Cart> {
+  claim if mark != '%' {
+    every cell: Cell {
+      result.count(cart => cart.cell == cell) == one_if(terms.mark_at(village, cell) == mark)
+    }
+  }
+
+  village.cells_marked(mark).map(cell => Cart { cell, heading })
 }
 
 pub fn Haul.is_home(self) -> Bool { @village.ground(@sledge.bell().cell) is :tower_floor }
@@ -108,8 +135,11 @@ pub fn Haul.is_walkable(self, cell: Cell) -> Bool {
 }
 
 pub fn Haul.obstacle(self, way: Way) -> Obstacle? {
+  claim (result is some(:wall | :wedge | :log_end_on)) == terms.is_chocked(self, way)
+  claim (result is none) == terms.is_clear(self, way)
+
   next = @sledge.next_cell(way) else return :wall
-  leading = if way is :forward { @sledge.nose() } else { @sledge.tail() }
+  leading = @sledge.leading(way)
   if @village.bars(leading.cell, next) { return :wall }
   if @wedges.has(next) { return :wedge }
   if @heading_over(next, leading.heading) is none { return :log_end_on }
@@ -213,6 +243,13 @@ pub fn Haul.act(edit self, action: Action) {
   claim if fails { identical(self, old self) }
   claim if action is not :heave(_) { @sledge.track == old @sledge.track }
 
+  // The player only moves by walking a step, or to get out of the sledge's way.
+  claim match action {
+    :walk(side) => @player == old @player or terms.is_step(old @player, side, @player)
+    :heave(way) => fails or terms.makes_way(old self, way, @player)
+    else => @player == old @player
+  }
+
   if @is_over() { fail Refusal.over }
   if @is_running() { fail Refusal.running }
   minutes = match action {
@@ -233,7 +270,7 @@ pub fn Haul.act(edit self, action: Action) {
 
 // Each action returns the minutes that it took.
 
-fn Haul.walk(edit self, heading: Heading) -> Int {
+fn Haul.walk(edit self, heading: Side) -> Int {
   next = @player.step(heading)
   if @sledge.covers(next) and @is_carrying and not @has_enough_rollers() { return @jack_up() }
   if not @is_walkable(next) { fail Refusal.no_way_through }
@@ -297,6 +334,8 @@ fn Haul.tie_or_untie(edit self) -> Int {
 
 // The founder won't lever the sledge off its rollers, since it's slow work to get it back on.
 fn Haul.heave(edit self, way: Way) -> Int {
+  claim terms.makes_way(old self, way, @player) or fails
+
   if @obstacle(way) is some(obstacle) { fail Refusal.blocked(obstacle) }
   if not @has_enough_rollers() { fail Refusal.grounded }
   if @ropes.any(tree => not rope_reaches(tree, @sledge.bell_after(way))) {
@@ -313,16 +352,33 @@ fn Haul.heave(edit self, way: Way) -> Int {
 // Moves the sledge one cell, onto any log that lies there. The way has to be clear.
 fn Haul.roll(edit self, way: Way) {
   proved require @has_enough_rollers()
+  proved require terms.is_clear(self, way)
+
+  claim terms.makes_way(old self, way, @player)
 
   next = @sledge.next_cell(way) else panic("the way isn't clear")
-  left = if way is :forward { @sledge.tail() } else { @sledge.nose() }
+  leading = @sledge.leading(way)
+  heading = @heading_over(next, leading.heading) else panic("the way isn't clear")
   met = @find_log(next)
+  spec was = self
+  spec left = @sledge.trailing(way).cell
+  prove not @sledge.covers(next)
+  prove terms.bulk_at(self, next) == 0
+  prove terms.litter_at(self, next) == one_if(met is not none)
+
+  // With no room to step aside, the player scrambles over the sledge.
+  if @player == next {
+    @player = @room_beside(next, leading.heading) else @sledge.trailing(way).cell
+  }
+
   dropped = match way {
-    :forward => {
-      heading = @heading_over(next, @sledge.nose().heading) else panic("the way isn't clear")
-      @sledge.advance(heading, met is not none)
-    }
+    :forward => @sledge.advance(heading, met is not none)
     :back => @sledge.retreat(met is not none)
+  }
+
+  prove every cell: Cell {
+    terms.bulk_at(self, cell)
+      == terms.bulk_at(was, cell) + one_if(cell == next) - one_if(cell == left)
   }
 
   if met is some(index) { _ = @logs.remove(index) }
@@ -330,14 +386,20 @@ fn Haul.roll(edit self, way: Way) {
     @logs.push(Log { cell: stretch.cell, angle: square_to(stretch.heading) })
   }
 
-  // With no room to step aside, the player scrambles over the sledge.
-  if @player == next {
-    @player = @room_beside(next, @sledge.bell().heading) else left.cell
+  prove every cell: Cell {
+    terms.litter_at(self, cell)
+      == terms.litter_at(was, cell)
+        - one_if(cell == next and met is not none)
+        + one_if(cell == left and dropped is not none)
   }
 }
 
 // A cell next to this one, out of the line of travel if possible.
 fn Haul.room_beside(self, cell: Cell, travel: Heading) -> Cell? {
+  claim if result is some(room) {
+    terms.is_beside(cell, room) and terms.bulk_at(self, room) == 0
+  }
+
   sides = [-2, 2, -1, 1, -3, 3, 0, 4].map(eighths => travel.turned(eighths))
   side = try sides.first_where(side => not side.is_diagonal() and @is_walkable(cell.step(side)))
   cell.step(side)
@@ -345,6 +407,15 @@ fn Haul.room_beside(self, cell: Cell, travel: Heading) -> Cell? {
 
 // Carters wait for people, the sledge, wedges and each other, but their wheels knock a log aside.
 fn Haul.drive(edit self, index: Size) {
+  // A cart goes a cell at a time, and keeps to the road.
+  claim @carts.size == old @carts.size
+  claim every i in 0..@carts.size {
+    spec from = (old @carts)[i].cell
+    spec to = @carts[i].cell
+    to == from
+      or i == index and terms.is_beside(from, to) and terms.mark_at(@village, to) is '=' | 'E' | 'S'
+  }
+
   cart = @carts[index]
   next = cart.ahead()
   if @village.ground(next) is not :road {

@@ -1,5 +1,6 @@
 // Loose logs, and how they steer the sledge.
 import ./grid { Cell, Heading }
+import ./terms
 
 // The line that a log lies along, as the map shows it. The cases go clockwise.
 pub type Angle = upright | rising | flat | falling
@@ -19,6 +20,11 @@ pub fn Angle.turned(self, eighths: Int) -> Angle { Angle.all[(Int(self) + eighth
 // The sledge swings square to a log that it rides onto, by an eighth of a turn at most. Returns
 // none if the log lies end on, and so can't roll.
 pub fn Angle.steer(self, heading: Heading) -> Heading? {
+  claim (result is none) == terms.is_end_on(self, heading)
+  claim if result is some(after) {
+    terms.is_gentle_bend(heading, after) and square_to(after) == self
+  }
+
   [0, -1, 1].map(eighths => heading.turned(eighths)).first_where(each => square_to(each) == self)
 }
 

@@ -5,6 +5,7 @@
 // of one cell carries each roller half a cell over the ground, which leaves it one slot further
 // back under the sledge.
 import ./grid { Cell, Heading }
+import ./terms
 
 pub const length = 3
 pub const slots = 6
@@ -20,6 +21,9 @@ pub type Sledge {
   pub readonly rollers: [Bool; slots],
 }
   claim @track.size >= length
+  claim every i in 1..@track.size {
+    terms.is_step(@track[i - 1].cell, @track[i - 1].heading, @track[i].cell)
+  }
 
 // The sledge starts facing east, with a roller in each of its cells.
 pub fn Sledge.new(bell: Cell) -> Sledge {
@@ -34,21 +38,30 @@ pub fn Sledge.nose(self) -> Stretch { @track[@track.size - 1] }
 pub fn Sledge.bell(self) -> Stretch { @track[@track.size - 2] }
 pub fn Sledge.tail(self) -> Stretch { @track[@track.size - 3] }
 
+// The end that goes first in a move, and the end that goes last.
+pub fn Sledge.leading(self, way: Way) -> Stretch {
+  if way is :forward { @nose() } else { @tail() }
+}
+
+pub fn Sledge.trailing(self, way: Way) -> Stretch {
+  if way is :forward { @tail() } else { @nose() }
+}
+
 pub fn Sledge.covers(self, cell: Cell) -> Bool {
   cell == @nose().cell or cell == @bell().cell or cell == @tail().cell
 }
 
 // The cell that a move would enter. Going back retraces the track, so there's none at its start.
 pub fn Sledge.next_cell(self, way: Way) -> Cell? {
+  claim every cell: Cell { terms.is_next(self, way, cell) == (result == cell) }
+
   match way {
     :forward => @nose().cell.step(@nose().heading)
     :back => @track.get(@track.size - length - 1)?.cell
   }
 }
 
-pub fn Sledge.bell_after(self, way: Way) -> Cell {
-  if way is :forward { @nose().cell } else { @tail().cell }
-}
+pub fn Sledge.bell_after(self, way: Way) -> Cell { @leading(way).cell }
 
 pub fn Sledge.roller_count(self) -> Int { @rollers.count(is_there => is_there) }
 
@@ -66,6 +79,9 @@ pub spec fn Sledge.has_roller_at(self, half_cells: Int) -> Bool {
 // log lay in that cell. Returns where a roller dropped out behind, if one did.
 pub fn Sledge.advance(edit self, heading: Heading, meets_log: Bool) -> Stretch? {
   claim @track.size == old @track.size + 1
+  claim every i in 0..old @track.size { @track[i] == (old @track)[i] }
+  claim @nose().heading == heading
+  claim if result is some(place) { place == (old self).tail() }
   claim (result is not none) == (old @rollers)[0]
   claim @roller_count() + one_if(result is not none)
     == (old self).roller_count() + one_if(meets_log)
@@ -82,6 +98,8 @@ pub fn Sledge.retreat(edit self, meets_log: Bool) -> Stretch? {
   require @track.size > length
 
   claim @track.size == old @track.size - 1
+  claim every i in 0..@track.size { @track[i] == (old @track)[i] }
+  claim if result is some(place) { place == (old self).nose() }
   claim (result is not none) == (old @rollers)[slots - 1]
   claim @roller_count() + one_if(result is not none)
     == (old self).roller_count() + one_if(meets_log)

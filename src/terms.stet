@@ -2,6 +2,8 @@
 // plan. They repeat some of the code on purpose: if they called it, one slip would change both.
 import ./grid { Cell, Heading }
 import ./haul { Haul }
+import ./log { Angle }
+import ./sledge { Sledge, Stretch, Way, one_if }
 import ./village { Village }
 
 // Beyond the plan it's all hedge.
@@ -52,4 +54,99 @@ pub spec fn southward(heading: Heading) -> Int {
 
 pub spec fn is_step(from: Cell, heading: Heading, to: Cell) -> Bool {
   to.x == from.x + eastward(heading) and to.y == from.y + southward(heading)
+}
+
+pub spec fn is_beside(one: Cell, other: Cell) -> Bool {
+  (one.x - other.x).abs() + (one.y - other.y).abs() == 1
+}
+
+// The same heading, or half a corner to either side of it.
+pub spec fn is_gentle_bend(from: Heading, to: Heading) -> Bool {
+  eastward(from) * eastward(to) + southward(from) * southward(to) > 0
+}
+
+// How many things stand on a cell that the player can't walk over.
+pub spec fn bulk_at(haul: Haul, cell: Cell) -> Int {
+  one_if(is_solid(haul.village, cell))
+    + haul.carts.count(cart => cart.cell == cell)
+    + one_if(haul.sledge.tail().cell == cell)
+    + one_if(haul.sledge.bell().cell == cell)
+    + one_if(haul.sledge.nose().cell == cell)
+}
+
+// How many lie there that the player can.
+pub spec fn litter_at(haul: Haul, cell: Cell) -> Int {
+  haul.logs.count(log => log.cell == cell) + haul.wedges.count_of(cell)
+}
+
+// Whether a move would take the sledge into this cell. Going back, it retraces its track.
+pub spec fn is_next(sledge: Sledge, way: Way, cell: Cell) -> Bool {
+  match way {
+    :forward => is_step(sledge.nose().cell, sledge.nose().heading, cell)
+    :back => sledge.track.size > 3 and sledge.track[sledge.track.size - 4].cell == cell
+  }
+}
+
+pub spec fn leading(sledge: Sledge, way: Way) -> Stretch {
+  sledge.track[sledge.track.size - if way is :forward { 1 } else { 3 }]
+}
+
+pub spec fn trailing(sledge: Sledge, way: Way) -> Stretch {
+  sledge.track[sledge.track.size - if way is :forward { 3 } else { 1 }]
+}
+
+// Whether a log points along a heading, as the map draws the two.
+pub spec fn is_end_on(angle: Angle, heading: Heading) -> Bool {
+  match angle {
+    :flat => heading is :east | :west
+    :upright => heading is :north | :south
+    :rising => heading is :northeast | :southwest
+    :falling => heading is :northwest | :southeast
+  }
+}
+
+// Whether a wall, a wedge or an end-on log keeps that end of the sledge out of the next cell.
+pub spec fn is_chocked_at(haul: Haul, end: Stretch, next: Cell) -> Bool {
+  is_walled_off(haul.village, end.cell, next)
+    or haul.wedges.has(next)
+    or any log in haul.logs { log.cell == next and is_end_on(log.angle, end.heading) }
+}
+
+spec fn has_cart(haul: Haul, cell: Cell) -> Bool {
+  any cart in haul.carts { cart.cell == cell }
+}
+
+spec fn is_filled(haul: Haul, cell: Cell) -> Bool {
+  has_cart(haul, cell) or is_solid(haul.village, cell)
+}
+
+// Whether a cart is in the next cell, or leaves no gap on the way to it.
+pub spec fn meets_cart_at(haul: Haul, end: Stretch, next: Cell) -> Bool {
+  has_cart(haul, next)
+    or is_filled(haul, Cell { x: end.cell.x, y: next.y })
+      and is_filled(haul, Cell { x: next.x, y: end.cell.y })
+}
+
+// At the start of its track it's chocked behind, since there's no next cell.
+pub spec fn is_chocked(haul: Haul, way: Way) -> Bool {
+  every next: Cell {
+    if is_next(haul.sledge, way, next) { is_chocked_at(haul, leading(haul.sledge, way), next) }
+  }
+}
+
+pub spec fn meets_cart(haul: Haul, way: Way) -> Bool {
+  any next: Cell {
+    is_next(haul.sledge, way, next) and meets_cart_at(haul, leading(haul.sledge, way), next)
+  }
+}
+
+pub spec fn is_clear(haul: Haul, way: Way) -> Bool {
+  not is_chocked(haul, way) and not meets_cart(haul, way)
+}
+
+// Where a move may leave the player. One who's in its path steps aside, or climbs over the sledge
+// to the cell that it leaves.
+pub spec fn makes_way(haul: Haul, way: Way, after: Cell) -> Bool {
+  if not is_next(haul.sledge, way, haul.player) { return after == haul.player }
+  is_beside(haul.player, after) or after == trailing(haul.sledge, way).cell
 }

@@ -1,6 +1,6 @@
 // The lie of the land in one village, which never changes during a haul.
 import ./grid { Cell, Heading }
-import ./sledge { Way }
+import ./sledge { Way, one_if }
 import ./terms
 
 // Every village is this many cells wide and tall.
@@ -89,10 +89,39 @@ pub fn Village.bars(self, from: Cell, to: Cell) -> Bool {
   @ground(to).is_solid or @ground(one).is_solid and @ground(other).is_solid
 }
 
+// Whether this is open ground with nothing on it at the start.
+pub fn Village.is_bare(self, cell: Cell) -> Bool {
+  claim result
+    == not (terms.is_solid(self, cell) or terms.mark_at(self, cell) is '@' | 'B' | 'o' | 'E' | 'S')
+
+  ground = @ground(cell)
+  not ground.is_solid and @plan[cell.y][cell.x] == ground.mark
+}
+
 pub fn Village.cells_marked(self, mark: u8) -> List<Cell> {
+  claim if mark != '%' {
+    every cell: Cell {
+      result.count_of(cell) == one_if(terms.mark_at(self, cell) == mark)
+    }
+  }
+
   var cells = List<Cell>()
   for y, row in @plan {
+    invariant if mark != '%' {
+      every cell: Cell {
+        cells.count_of(cell) == one_if(terms.mark_at(self, cell) == mark and cell.y < y)
+      }
+    }
+
     for x, each_mark in row.bytes {
+      invariant if mark != '%' {
+        every cell: Cell {
+          cells.count_of(cell) == one_if(
+            terms.mark_at(self, cell) == mark and (cell.y < y or cell.y == y and cell.x < x)
+          )
+        }
+      }
+
       if each_mark == mark { cells.push(Cell { x, y }) }
     }
   }
