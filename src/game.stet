@@ -1,6 +1,7 @@
 // Stands between the player and a haul. It warns before the last restraint is released, and can
 // take actions back.
 import ./haul { Action, Haul }
+import ./terms
 import ./village { Village }
 
 pub type Game {
@@ -19,12 +20,12 @@ pub fn Game.new(village: Village) -> Game { Game.of(Haul.new(village)) }
 pub fn Game.request(edit self, action: Action) {
   // **Always warned.** No action sets the sledge running, or leaves it newly unheld on a slope,
   // without a yes.
-  claim if @haul.is_running() { (old @haul).is_running() }
-  claim if @haul.is_loose() { (old @haul).is_loose() }
+  claim if terms.is_running(@haul) { terms.is_running(old @haul) }
+  claim if terms.is_loose(@haul) { terms.is_loose(old @haul) }
   claim if fails or @warning is not none { identical(@haul, old @haul) }
 
   // There are no false alarms.
-  claim if @warning is some(after) { after.is_loose() }
+  claim if @warning is some(after) { terms.is_loose(after) }
 
   @warning = none
   var after = copy @haul

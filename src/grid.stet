@@ -31,6 +31,8 @@ pub fn Cell.flanks(self, to: Cell) -> (Cell, Cell) {
 }
 
 pub fn Cell.distance_squared(self, other: Cell) -> Int {
+  claim result == terms.distance_squared(self, other)
+
   (@x - other.x).pow(2) + (@y - other.y).pow(2)
 }
 

@@ -106,7 +106,11 @@ fn carts_marked(village: Village, mark: u8, heading: Side) -> List<Cart> {
 
 pub fn Haul.is_home(self) -> Bool { @village.ground(@sledge.bell().cell) is :tower_floor }
 
-pub fn Haul.is_over(self) -> Bool { @is_cracked or @is_home() }
+pub fn Haul.is_over(self) -> Bool {
+  claim result == terms.is_over(self)
+
+  @is_cracked or @is_home()
+}
 
 pub fn Haul.spare_wedges(self) -> Int { @village.wedges - @wedges.size }
 pub fn Haul.spare_ropes(self) -> Int { @village.ropes - @ropes.size }
@@ -136,6 +140,7 @@ pub fn Haul.is_walkable(self, cell: Cell) -> Bool {
 
 pub fn Haul.obstacle(self, way: Way) -> Obstacle? {
   claim (result is some(:wall | :wedge | :log_end_on)) == terms.is_chocked(self, way)
+  claim (result == :wall) == terms.meets_wall(self, way)
   claim (result is none) == terms.is_clear(self, way)
 
   next = @sledge.next_cell(way) else return :wall
@@ -170,6 +175,8 @@ pub fn Haul.course(self) -> List<Stretch> {
 
 // Only the ground under the bell pulls on the sledge.
 pub fn Haul.downhill(self) -> Way? {
+  claim result == terms.downhill(self)
+
   bell = @sledge.bell()
   pull_along(@village.ground(bell.cell), bell.heading)
 }
@@ -184,7 +191,11 @@ fn Haul.rope_holds(self, tree: Cell, way: Way) -> Bool {
   tree.distance_squared(@sledge.bell_after(way)) > tree.distance_squared(@sledge.bell().cell)
 }
 
-pub fn Haul.is_roped(self, way: Way) -> Bool { @ropes.any(tree => @rope_holds(tree, way)) }
+pub fn Haul.is_roped(self, way: Way) -> Bool {
+  claim result == terms.is_roped(self, way)
+
+  @ropes.any(tree => @rope_holds(tree, way))
+}
 
 // A cart is no restraint: it would drive off, or be hit.
 fn Haul.is_held(self, way: Way) -> Bool {
@@ -192,39 +203,37 @@ fn Haul.is_held(self, way: Way) -> Bool {
 }
 
 // Whether it's on a slope with nothing to hold it.
-pub fn Haul.is_loose(self) -> Bool { @downhill() is some(way) and not @is_held(way) }
+pub fn Haul.is_loose(self) -> Bool {
+  claim result == terms.is_loose(self)
 
-pub fn Haul.is_running(self) -> Bool { @is_loose() and @has_enough_rollers() and not @is_over() }
+  @downhill() is some(way) and not @is_held(way)
+}
+
+pub fn Haul.is_running(self) -> Bool {
+  claim result == terms.is_running(self)
+
+  @is_loose() and @has_enough_rollers() and not @is_over()
+}
 
 // Lets a running sledge go one cell. That's too quick for the player, the carts or the clock.
 pub fn Haul.run(edit self) {
-  // **It runs downhill unless held.**
-  claim if (old self).downhill() is some(way)
-      and (old self).has_enough_rollers()
-      and not (old self).is_over() {
-    spec was = old self
-    if was.is_held(way) {
-      @sledge == was.sledge and not @is_cracked
-    } else if was.obstacle(way) == :cart {
-      @is_cracked
+  // **It runs downhill unless held.** Otherwise nothing changes.
+  spec was = old self
+  claim if terms.is_running(was) and terms.downhill(was) is some(way) {
+    if terms.meets_cart(was, way) {
+      @is_cracked and @sledge == was.sledge
     } else {
-      @sledge.bell().cell == was.sledge.bell_after(way)
+      terms.has_moved(was.sledge, way, @sledge) and @is_cracked == terms.hits_wall(self, way)
     }
+  } else {
+    identical(self, was)
   }
 
-  claim if (old self).downhill() is none { @sledge == old @sledge }
-
-  // It never runs onto a wedge or into a wall, or away from a tree that it's tied to.
-  claim if @sledge.track.size > old @sledge.track.size {
-    not @wedges.has(@sledge.nose().cell) and not @village.ground(@sledge.nose().cell).is_solid
-  }
-
-  claim if @sledge.track.size < old @sledge.track.size {
-    not @wedges.has(@sledge.tail().cell) and not @village.ground(@sledge.tail().cell).is_solid
-  }
-
+  // The bell never runs uphill, or away from a tree that it's tied to.
+  spec from = was.sledge.bell().cell
+  claim terms.drop(@village, from, @sledge.bell().cell) >= 0
   claim every tree in @ropes {
-    tree.distance_squared(@sledge.bell().cell) <= tree.distance_squared((old @sledge).bell().cell)
+    terms.distance_squared(tree, @sledge.bell().cell) <= terms.distance_squared(tree, from)
   }
 
   if not @is_running() { return }
@@ -354,6 +363,7 @@ fn Haul.roll(edit self, way: Way) {
   proved require @has_enough_rollers()
   proved require terms.is_clear(self, way)
 
+  claim terms.has_moved(old @sledge, way, @sledge)
   claim terms.makes_way(old self, way, @player)
 
   next = @sledge.next_cell(way) else panic("the way isn't clear")

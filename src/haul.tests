@@ -255,3 +255,25 @@ test "a log that lies end on still holds the sledge while a cart stands beside i
   play(edit haul, "SxNEESSWzE>")
   expect haul.obstacle(:forward) == :log_end_on and not haul.is_loose()
 }
+
+test "a slope pulls on a sledge that crosses it at a slant, whichever way it falls" {
+  (mark, way) = each((">", Way.forward), ("v", Way.forward), ("<", Way.back), ("^", Way.back))
+  var haul = haul_on(["...@...", ".B.o...", "....{mark}..", ".......", "......."])
+  play(edit haul, "SxN>>>")
+  expect haul.sledge.bell() == Stretch { cell: at(4, 2), heading: :southeast }
+  haul.run()
+  expect haul.sledge.bell().cell == if way is :forward { at(5, 3) } else { at(3, 1) }
+}
+
+test "on a bend the pull goes by the bell's heading, and not the nose's" {
+  var haul = haul_on(["...@..", ".Bvo..", "......"])
+  play(edit haul, "SxN>")
+  expect haul.sledge.nose().heading is :southeast and haul.downhill() is none
+}
+
+test "a rope doesn't hold if the bell would stay just as far from its tree" {
+  var haul = haul_on(["...@...", ".B.o...", "....>T.", ".......", "......."])
+  play(edit haul, "SxNESrN>>>")
+  expect haul.ropes == [at(5, 2)] and run_out(edit haul) == 1
+  expect haul.sledge.bell().cell == at(5, 3)
+}

@@ -134,6 +134,14 @@ pub spec fn is_chocked(haul: Haul, way: Way) -> Bool {
   }
 }
 
+pub spec fn meets_wall(haul: Haul, way: Way) -> Bool {
+  every next: Cell {
+    if is_next(haul.sledge, way, next) {
+      is_walled_off(haul.village, leading(haul.sledge, way).cell, next)
+    }
+  }
+}
+
 pub spec fn meets_cart(haul: Haul, way: Way) -> Bool {
   any next: Cell {
     is_next(haul.sledge, way, next) and meets_cart_at(haul, leading(haul.sledge, way), next)
@@ -149,4 +157,59 @@ pub spec fn is_clear(haul: Haul, way: Way) -> Bool {
 pub spec fn makes_way(haul: Haul, way: Way, after: Cell) -> Bool {
   if not is_next(haul.sledge, way, haul.player) { return after == haul.player }
   is_beside(haul.player, after) or after == trailing(haul.sledge, way).cell
+}
+
+// How far the slope at one cell drops on the way to another. Its arrow points downhill.
+pub spec fn drop(village: Village, from: Cell, to: Cell) -> Int {
+  match mark_at(village, from) {
+    '>' => to.x - from.x
+    '<' => from.x - to.x
+    'v' => to.y - from.y
+    '^' => from.y - to.y
+    else => 0
+  }
+}
+
+// The ground under the bell pulls it along the line from the bell to the nose.
+pub spec fn downhill(haul: Haul) -> Way? {
+  toward_nose = drop(haul.village, haul.sledge.bell().cell, haul.sledge.nose().cell)
+  if toward_nose > 0 { :forward } else if toward_nose < 0 { :back } else { none }
+}
+
+pub spec fn distance_squared(one: Cell, other: Cell) -> Int {
+  (one.x - other.x) * (one.x - other.x) + (one.y - other.y) * (one.y - other.y)
+}
+
+// A rope holds only if the move would take the bell further from its tree.
+pub spec fn is_roped(haul: Haul, way: Way) -> Bool {
+  any tree in haul.ropes {
+    distance_squared(tree, leading(haul.sledge, way).cell)
+      > distance_squared(tree, haul.sledge.bell().cell)
+  }
+}
+
+pub spec fn is_held(haul: Haul, way: Way) -> Bool { is_chocked(haul, way) or is_roped(haul, way) }
+
+pub spec fn is_loose(haul: Haul) -> Bool { downhill(haul) is some(way) and not is_held(haul, way) }
+
+pub spec fn is_over(haul: Haul) -> Bool {
+  haul.is_cracked or mark_at(haul.village, haul.sledge.bell().cell) == 'X'
+}
+
+pub spec fn is_running(haul: Haul) -> Bool {
+  is_loose(haul) and has_enough_rollers(haul) and not is_over(haul)
+}
+
+// Whether it would have run on this way, but for a wall.
+pub spec fn hits_wall(haul: Haul, way: Way) -> Bool {
+  downhill(haul) == way
+    and has_enough_rollers(haul)
+    and meets_wall(haul, way)
+    and not is_roped(haul, way)
+}
+
+// The sledge has gone one cell, and the rest of its track is as it was.
+pub spec fn has_moved(before: Sledge, way: Way, after: Sledge) -> Bool {
+  after.track.size == before.track.size + (if way is :forward { 1 } else { -1 })
+    and every i in 0..min(before.track.size, after.track.size) { after.track[i] == before.track[i] }
 }
