@@ -55,6 +55,14 @@ pub type Haul {
   claim every method { @log_count() == (old self).log_count() }
   claim @wedges.size <= @village.wedges and @ropes.size <= @village.ropes
 
+  // **Half as far.** These are all the ways in which the sledge or its rollers can change.
+  claim every method {
+    @sledge == (old self).sledge
+      or terms.has_rolled((old self).sledge, :forward, @sledge)
+      or terms.has_rolled((old self).sledge, :back, @sledge)
+      or terms.is_jacked_up((old self).sledge, @sledge)
+  }
+
   // **Enough rollers.** However the sledge is moved, it stood on enough.
   claim every method {
     if @sledge.track != (old self).sledge.track { terms.has_enough_rollers(old self) }
@@ -223,7 +231,9 @@ pub fn Haul.run(edit self) {
     if terms.meets_cart(was, way) {
       @is_cracked and @sledge == was.sledge
     } else {
-      terms.has_moved(was.sledge, way, @sledge) and @is_cracked == terms.hits_wall(self, way)
+      terms.has_rolled(was.sledge, way, @sledge)
+        and terms.has_swapped_logs(was, way, self)
+        and @is_cracked == terms.hits_wall(self, way)
     }
   } else {
     identical(self, was)
@@ -250,7 +260,16 @@ pub fn Haul.run(edit self) {
 
 pub fn Haul.act(edit self, action: Action) {
   claim if fails { identical(self, old self) }
-  claim if action is not :heave(_) { @sledge.track == old @sledge.track }
+
+  // **A heave rolls the sledge the way that was called.** Nothing else moves it or its rollers.
+  claim if succeeds {
+    match action {
+      :heave(way) => terms.has_rolled(old @sledge, way, @sledge)
+      :walk(_) if old @is_carrying and not @is_carrying =>
+        not terms.has_enough_rollers(old self) and terms.is_jacked_up(old @sledge, @sledge)
+      else => @sledge == old @sledge
+    }
+  }
 
   // The player only moves by walking a step, or to get out of the sledge's way.
   claim match action {
@@ -343,7 +362,11 @@ fn Haul.tie_or_untie(edit self) -> Int {
 
 // The founder won't lever the sledge off its rollers, since it's slow work to get it back on.
 fn Haul.heave(edit self, way: Way) -> Int {
-  claim terms.makes_way(old self, way, @player) or fails
+  claim if succeeds {
+    terms.has_rolled(old @sledge, way, @sledge)
+      and terms.has_swapped_logs(old self, way, self)
+      and terms.makes_way(old self, way, @player)
+  }
 
   if @obstacle(way) is some(obstacle) { fail Refusal.blocked(obstacle) }
   if not @has_enough_rollers() { fail Refusal.grounded }
@@ -363,7 +386,7 @@ fn Haul.roll(edit self, way: Way) {
   proved require @has_enough_rollers()
   proved require terms.is_clear(self, way)
 
-  claim terms.has_moved(old @sledge, way, @sledge)
+  claim terms.has_rolled(old @sledge, way, @sledge) and terms.has_swapped_logs(old self, way, self)
   claim terms.makes_way(old self, way, @player)
 
   next = @sledge.next_cell(way) else panic("the way isn't clear")

@@ -78,8 +78,7 @@ pub spec fn Sledge.has_roller_at(self, half_cells: Int) -> Bool {
 // Moves one cell forward, and leaves the nose pointing along `heading`. `meets_log` says whether a
 // log lay in that cell. Returns where a roller dropped out behind, if one did.
 pub fn Sledge.advance(edit self, heading: Heading, meets_log: Bool) -> Stretch? {
-  claim @track.size == old @track.size + 1
-  claim every i in 0..old @track.size { @track[i] == (old @track)[i] }
+  claim terms.has_rolled(old self, :forward, self)
   claim @nose().heading == heading
   claim if result is some(place) { place == (old self).tail() }
   claim (result is not none) == (old @rollers)[0]
@@ -97,8 +96,7 @@ pub fn Sledge.advance(edit self, heading: Heading, meets_log: Bool) -> Stretch? 
 pub fn Sledge.retreat(edit self, meets_log: Bool) -> Stretch? {
   require @track.size > length
 
-  claim @track.size == old @track.size - 1
-  claim every i in 0..@track.size { @track[i] == (old @track)[i] }
+  claim terms.has_rolled(old self, :back, self)
   claim if result is some(place) { place == (old self).nose() }
   claim (result is not none) == (old @rollers)[slots - 1]
   claim @roller_count() + one_if(result is not none)
@@ -114,6 +112,8 @@ pub fn Sledge.retreat(edit self, meets_log: Bool) -> Stretch? {
 // Puts a roller in the free slot that's nearest the nose, where it will last longest.
 pub fn Sledge.add_roller(edit self) {
   require @roller_count() < slots
+
+  claim terms.is_jacked_up(old self, self)
 
   slot = @rollers.find_last_where(is_there => not is_there) else panic("a slot is free")
   @rollers[slot] = true

@@ -208,8 +208,55 @@ pub spec fn hits_wall(haul: Haul, way: Way) -> Bool {
     and not is_roped(haul, way)
 }
 
-// The sledge has gone one cell, and the rest of its track is as it was.
-pub spec fn has_moved(before: Sledge, way: Way, after: Sledge) -> Bool {
-  after.track.size == before.track.size + (if way is :forward { 1 } else { -1 })
+// The sledge has gone one cell along its track, and each roller that stays beneath it has gone half
+// a cell over the ground. No other roller has appeared among them.
+pub spec fn has_rolled(before: Sledge, way: Way, after: Sledge) -> Bool {
+  cells = if way is :forward { 1 } else { -1 }
+  tail = 2 * (before.track.size - 3)
+  after.track.size == before.track.size + cells
     and every i in 0..min(before.track.size, after.track.size) { after.track[i] == before.track[i] }
+    and every at in tail + max(cells, 0)..tail + 6 + min(cells, 0) {
+      after.has_roller_at(at + cells) == before.has_roller_at(at)
+    }
+}
+
+// **Half as far.** Over two such moves, a roller goes two half cells.
+pub proof fn two_cells_roll_one(first: Sledge, second: Sledge, third: Sledge, way: Way, at: Int) {
+  require has_rolled(first, way, second), has_rolled(second, way, third)
+
+  spec cells = third.track.size - first.track.size
+  spec tail = 2 * (third.track.size - 3)
+  claim cells == if way is :forward { 2 } else { -2 }
+  claim if first.has_roller_at(at) and tail <= at + cells < tail + 6 {
+    third.has_roller_at(at + cells)
+  }
+}
+
+// One more roller has been pushed under it, and nothing else has moved.
+pub spec fn is_jacked_up(before: Sledge, after: Sledge) -> Bool {
+  after.track == before.track
+    and after.rollers.count_of(true) == before.rollers.count_of(true) + 1
+    and every slot in 0..6 {
+      if before.rollers[slot] { after.rollers[slot] }
+    }
+}
+
+spec fn has_log(haul: Haul, cell: Cell) -> Bool { haul.logs.count(log => log.cell == cell) > 0 }
+
+// Whether a move would leave a roller behind.
+spec fn drops_roller(sledge: Sledge, way: Way) -> Bool {
+  sledge.rollers[if way is :forward { 0 } else { 5 }]
+}
+
+// A move has taken on the log in its path, and left the last roller in the cell that it was in. The
+// other logs lie where they did.
+pub spec fn has_swapped_logs(before: Haul, way: Way, after: Haul) -> Bool {
+  every cell: Cell {
+    has_log(after, cell)
+      == if cell == trailing(before.sledge, way).cell {
+        drops_roller(before.sledge, way)
+      } else {
+        has_log(before, cell) and not is_next(before.sledge, way, cell)
+      }
+  }
 }
