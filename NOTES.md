@@ -17,16 +17,16 @@
 ## Other rules
 - A step takes a minute, or two into mud. A heave takes two, jacking up fifteen, and anything else one. A refused action and a runaway take none.
 - The founder refuses a heave that would leave too few rollers, so only a runaway can ground the sledge.
-- Only the ground under the bell counts, for slopes, for the rollers needed and for getting home. A sledge that points straight across a slope isn't pulled.
+- Only the ground under the bell counts, for slopes, for the rollers needed and for getting home. The pull goes along the line from the bell to the nose, so a sledge that points straight across a slope isn't pulled.
 - A runaway has no momentum. It stops on the level, at a wedge or an end-on log, when a rope takes hold or when it's short of rollers. Reaching a cart or anything solid while still on the slope cracks the bell.
 - Two solid cells that touch at a corner are one wall. Nor can the sledge go between a cart and a wall or another cart that it touches at a corner. It can round a single corner.
 - A wall or an end-on log that the sledge already rests against holds it, as a wedge does. A cart doesn't.
 - The warning also comes before heaving onto a slope unheld or past the tree that holds it, and before jacking up an unheld sledge. It takes only y, or n, q or Esc for no.
 - A wedge doesn't follow the sledge, so a climb needs a rope. A descent can be made by letting it run onto a wedge.
-- A rope passes over anything between the bell and its tree.
+- A rope passes over anything between the bell and its tree. It holds only if the next cell would take the bell further from that tree.
 - A log is laid square to the course. A cell holds one log or one wedge, and the player can walk over either but not over the sledge.
 - A player in the sledge's path steps aside, or climbs over it if there's no room.
-- Heaving back retraces the track, as far as the start.
+- Heaving back retraces the track, as far as the start. A log behind is end on if it points along the tail.
 - A cart goes a cell a minute. It turns at the end of its road, or after waiting three minutes. A log that it knocks aside is turned too.
 - Each village keeps its haul and its best time until the program ends. Undo gives the minutes back.
 - In a window under 80 by 24 the game stands still, since a warning could be out of sight.

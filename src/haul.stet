@@ -261,6 +261,12 @@ pub fn Haul.run(edit self) {
 pub fn Haul.act(edit self, action: Action) {
   claim if fails { identical(self, old self) }
 
+  claim if terms.is_over(old self) or terms.is_running(old self) {
+    fails
+  } else if action is :heave(way) {
+    succeeds == terms.may_heave(old self, way)
+  }
+
   // **A heave rolls the sledge the way that was called.** Nothing else moves it or its rollers.
   claim if succeeds {
     match action {
@@ -362,6 +368,7 @@ fn Haul.tie_or_untie(edit self) -> Int {
 
 // The founder won't lever the sledge off its rollers, since it's slow work to get it back on.
 fn Haul.heave(edit self, way: Way) -> Int {
+  claim succeeds == terms.may_heave(old self, way)
   claim if succeeds {
     terms.has_rolled(old @sledge, way, @sledge)
       and terms.has_swapped_logs(old self, way, self)
@@ -388,6 +395,7 @@ fn Haul.roll(edit self, way: Way) {
 
   claim terms.has_rolled(old @sledge, way, @sledge) and terms.has_swapped_logs(old self, way, self)
   claim terms.makes_way(old self, way, @player)
+  claim @sledge.roller_count() == terms.rollers_after(old self, way)
 
   next = @sledge.next_cell(way) else panic("the way isn't clear")
   leading = @sledge.leading(way)

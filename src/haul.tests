@@ -277,3 +277,24 @@ test "a rope doesn't hold if the bell would stay just as far from its tree" {
   expect haul.ropes == [at(5, 2)] and run_out(edit haul) == 1
   expect haul.sledge.bell().cell == at(5, 3)
 }
+
+test "going back, the rope's reach is measured from where the bell would be" {
+  var haul = haul_on(["........@...", ".B.......T.."])
+  expect play(edit haul, ">r<") fails :rope_at_its_end
+  expect haul.ropes == [at(9, 1)] and haul.sledge.bell().cell == at(2, 1)
+
+  haul = haul_on(["..@.........", ".T...B......"])
+  expect play(edit haul, "r>>>>") fails :rope_at_its_end
+  play(edit haul, "<")
+  expect haul.sledge.bell().cell == at(7, 1)
+}
+
+test "on a bend, a log behind is end on if it points along the tail" {
+  // The tail points east, and the nose southeast. The log is laid square to the nose.
+  var haul = haul_on(["..@o..", ".B.o..", "......"])
+  play(edit haul, "EoSxN>WWWSox")
+  expect haul.log_at(at(0, 1))?.angle == :flat
+  expect play(edit haul, "<") fails :blocked(:log_end_on)
+  play(edit haul, "x<")
+  expect haul.sledge.bell().cell == at(1, 1) and haul.sledge.rollers[0]
+}

@@ -260,3 +260,20 @@ pub spec fn has_swapped_logs(before: Haul, way: Way, after: Haul) -> Bool {
       }
   }
 }
+
+pub spec fn rollers_after(haul: Haul, way: Way) -> Int {
+  meets_log = any log in haul.logs { is_next(haul.sledge, way, log.cell) }
+  haul.sledge.rollers.count_of(true) + one_if(meets_log) - one_if(drops_roller(haul.sledge, way))
+}
+
+pub spec fn is_in_reach(tree: Cell, bell: Cell) -> Bool { distance_squared(tree, bell) <= 7 * 7 }
+
+// The founder heaves if the way is clear, every rope would still reach, and there are enough
+// rollers both before and after.
+pub spec fn may_heave(haul: Haul, way: Way) -> Bool {
+  bell_after = leading(haul.sledge, way).cell
+  is_clear(haul, way)
+    and every tree in haul.ropes { is_in_reach(tree, bell_after) }
+    and has_enough_rollers(haul)
+    and rollers_after(haul, way) >= rollers_needed(haul.village, bell_after)
+}
