@@ -54,6 +54,14 @@ pub type Haul {
   // **Nothing is lost or made.**
   claim every method { @log_count() == (old self).log_count() }
   claim @wedges.size <= @village.wedges and @ropes.size <= @village.ropes
+  claim every method { identical(@village, (old self).village) }
+
+  // Each rope goes to a tree of its own, and reaches it.
+  claim every tree in @ropes {
+    terms.mark_at(@village, tree) == 'T'
+      and terms.is_in_reach(tree, @sledge.bell().cell)
+      and @ropes.count_of(tree) == 1
+  }
 
   // **Half as far.** These are all the ways in which the sledge or its rollers can change.
   claim every method {
@@ -239,6 +247,9 @@ pub fn Haul.run(edit self) {
     identical(self, was)
   }
 
+  claim @wedges == was.wedges and @ropes == was.ropes and @carts == was.carts
+  claim @minutes == was.minutes
+
   // The bell never runs uphill, or away from a tree that it's tied to.
   spec from = was.sledge.bell().cell
   claim terms.drop(@village, from, @sledge.bell().cell) >= 0
@@ -275,6 +286,21 @@ pub fn Haul.act(edit self, action: Action) {
         not terms.has_enough_rollers(old self) and terms.is_jacked_up(old @sledge, @sledge)
       else => @sledge == old @sledge
     }
+  }
+
+  // A wedge or a rope only comes or goes by the player's hand, one at a time.
+  claim if succeeds and action is :wedge {
+    terms.is_toggled(old @wedges, @player, @wedges)
+  } else {
+    @wedges == old @wedges
+  }
+
+  claim if succeeds and action is :rope {
+    any tree: Cell {
+      terms.is_around(@player, tree) and terms.is_toggled(old @ropes, tree, @ropes)
+    }
+  } else {
+    @ropes == old @ropes
   }
 
   // The player only moves by walking a step, or to get out of the sledge's way.
@@ -341,6 +367,8 @@ fn Haul.turn_log(edit self, turn: Turn) -> Int {
 }
 
 fn Haul.set_or_pull_wedge(edit self) -> Int {
+  claim if succeeds { terms.is_toggled(old @wedges, @player, @wedges) }
+
   if @wedges.find(@player) is some(index) {
     _ = @wedges.remove(index)
   } else {
@@ -353,6 +381,12 @@ fn Haul.set_or_pull_wedge(edit self) -> Int {
 }
 
 fn Haul.tie_or_untie(edit self) -> Int {
+  claim if succeeds {
+    any tree: Cell {
+      terms.is_around(@player, tree) and terms.is_toggled(old @ropes, tree, @ropes)
+    }
+  }
+
   around = Heading.all.map(heading => @player.step(heading))
   if @ropes.find_where(tree => around.has(tree)) is some(index) {
     _ = @ropes.remove(index)
@@ -392,6 +426,7 @@ fn Haul.heave(edit self, way: Way) -> Int {
 fn Haul.roll(edit self, way: Way) {
   proved require @has_enough_rollers()
   proved require terms.is_clear(self, way)
+  proved require every tree in @ropes { terms.is_in_reach(tree, terms.leading(@sledge, way).cell) }
 
   claim terms.has_rolled(old @sledge, way, @sledge) and terms.has_swapped_logs(old self, way, self)
   claim terms.makes_way(old self, way, @player)

@@ -60,6 +60,16 @@ pub spec fn is_beside(one: Cell, other: Cell) -> Bool {
   (one.x - other.x).abs() + (one.y - other.y).abs() == 1
 }
 
+// Beside it, or touching it at a corner.
+pub spec fn is_around(one: Cell, other: Cell) -> Bool {
+  max((one.x - other.x).abs(), (one.y - other.y).abs()) == 1
+}
+
+// This cell has joined the list or left it, and no other has.
+pub spec fn is_toggled(before: [Cell], cell: Cell, after: [Cell]) -> Bool {
+  every other: Cell { (after.has(other) != before.has(other)) == (other == cell) }
+}
+
 // The same heading, or half a corner to either side of it.
 pub spec fn is_gentle_bend(from: Heading, to: Heading) -> Bool {
   eastward(from) * eastward(to) + southward(from) * southward(to) > 0
