@@ -28,5 +28,5 @@
 - A player in the sledge's path steps aside, or climbs over it if there's no room.
 - Heaving back retraces the track, as far as the start. A log behind is end on if it points along the tail.
 - A cart goes a cell a minute. It turns at the end of its road, or after waiting three minutes. A log that it knocks aside is turned too.
-- Each village keeps its haul and its best time until the program ends. Undo gives the minutes back.
+- Each village keeps its haul and its best time until the program ends. Undo gives the minutes back. It never sets the sledge running, but can go back with no warning to when it was aground and unheld.
 - In a window under 80 by 24 the game stands still, since a warning could be out of sight.

@@ -2,6 +2,7 @@
 import extra/tui { Key }
 import ./game { Game }
 import ./haul { Action, Refusal }
+import ./terms
 import ./village { Village }
 import ./villages
 
@@ -18,6 +19,29 @@ pub type App {
   // Why the last key did nothing.
   pub readonly refusal: Refusal? = none,
   pub readonly has_quit: Bool = false,
+}
+  // A warning can't be left behind in a village that isn't on the screen.
+  claim every i in 0..@visits.size {
+    if @visits[i].game.warning is not none { i == @selected and @page is :haul }
+  }
+
+// What a key may do to one village's game. Only y accepts a warning, and only while the help isn't
+// hiding it. With no warning, no key sets the sledge running. Nor does any leave it newly unheld,
+// except that undo can go back to when it was aground and unheld.
+spec fn heeds_warning(before: Game, is_in_sight: Bool, key: Key, after: Game) -> Bool {
+  if before.warning is some(released) {
+    if is_in_sight and key is :char('y') {
+      identical(after.haul, released) and after.warning is none
+    } else if is_in_sight and key is :char('n') | :char('q') | :escape {
+      identical(after.haul, before.haul) and after.warning is none
+    } else {
+      identical(after, before)
+    }
+  } else {
+    is_undo = key is :char('u') | :backspace
+    (terms.is_running(before.haul) or not terms.is_running(after.haul))
+      and (terms.is_loose(before.haul) or not terms.is_loose(after.haul) or is_undo)
+  }
 }
 
 table action_for(key: Key) -> Action? {
@@ -45,6 +69,12 @@ pub fn App.new() -> App { App.of(villages.all) }
 pub fn App.game(self) -> read Game { @visits[@selected].game }
 
 pub fn App.press(edit self, key: Key) {
+  // **Always warned.**
+  claim @visits.size == old @visits.size
+  claim every i in 0..@visits.size {
+    heeds_warning((old @visits)[i].game, not old @shows_help, key, @visits[i].game)
+  }
+
   @refusal = none
   if @shows_help {
     @shows_help = false
@@ -60,11 +90,20 @@ pub fn App.press(edit self, key: Key) {
 }
 
 pub fn App.run(edit self) {
+  // The timer only moves a sledge that's already running, so it can't answer a warning.
+  claim @visits.size == old @visits.size
+  claim every i in 0..@visits.size {
+    spec before = (old @visits)[i].game
+    terms.is_running(before.haul) or identical(@visits[i].game, before)
+  }
+
   @visits[@selected].game.run()
   @note_best()
 }
 
 fn App.press_in_menu(edit self, key: Key) {
+  proved require @page is :menu
+
   match key {
     :up | :char('k') => @move_selection(-1)
     :down | :char('j') => @move_selection(1)
@@ -74,9 +113,15 @@ fn App.press_in_menu(edit self, key: Key) {
   }
 }
 
-fn App.move_selection(edit self, by: Int) { @selected = (@selected + by).floor_mod(@visits.size) }
+fn App.move_selection(edit self, by: Int) {
+  proved require @page is :menu
+
+  @selected = (@selected + by).floor_mod(@visits.size)
+}
 
 fn App.press_in_haul(edit self, key: Key) {
+  proved require @page is :haul
+
   edit game = @visits[@selected].game
 
   // A warning takes only its own keys, so that a key that's held down can't answer it.

@@ -11,6 +11,9 @@ pub type Game {
   // The haul before each action that was done.
   past: List<Haul> = [],
 }
+  // Nothing moves while a warning waits, and undo never sets the sledge running.
+  claim if @warning is not none { not terms.is_running(@haul) }
+  claim every before in @past { not terms.is_running(before) }
 
 pub fn Game.of(haul: Haul) -> Game { Game { haul } }
 pub fn Game.new(village: Village) -> Game { Game.of(Haul.new(village)) }
@@ -27,9 +30,15 @@ pub fn Game.request(edit self, action: Action) {
   // There are no false alarms.
   claim if @warning is some(after) { terms.is_loose(after) }
 
+  // An action that the haul allows is either done or asked about.
+  claim if (old @haul).after(action) returns after {
+    succeeds and identical(@warning else @haul, after)
+  } else {
+    fails
+  }
+
   @warning = none
-  var after = copy @haul
-  after.act(action)
+  after = @haul.after(action)
   if after.is_running() or after.is_loose() and not @haul.is_loose() {
     @warning = after
   } else {
@@ -38,25 +47,35 @@ pub fn Game.request(edit self, action: Action) {
 }
 
 pub fn Game.confirm(edit self) {
+  claim identical(@haul, old @warning else old @haul) and @warning is none
+
   if @warning.take() is some(after) { @past.push(replace(edit @haul, after)) }
 }
 
 pub fn Game.decline(edit self) {
-  claim identical(@haul, old @haul) and @warning is none
+  claim identical(@haul, old @haul) and identical(@past, old @past) and @warning is none
 
   @warning = none
 }
 
-pub fn Game.run(edit self) { @haul.run() }
+pub fn Game.run(edit self) {
+  claim if not terms.is_running(old @haul) { identical(self, old self) }
+
+  @haul.run()
+}
 
 // Takes back the last action, along with any run that followed it.
 pub fn Game.undo(edit self) {
+  claim identical(@haul, (old @past).last() else old @haul) and @warning is none
+
   @warning = none
   if @past.pop() is some(before) { @haul = before }
 }
 
 // This can be undone too, unless the sledge is running.
 pub fn Game.start_over(edit self) {
+  claim terms.downhill(@haul) is none and @warning is none
+
   @warning = none
   before = replace(edit @haul, Haul.new(@haul.village.value))
   if not before.is_running() { @past.push(before) }

@@ -90,6 +90,8 @@ spec fn Haul.log_count(self) -> Int {
 }
 
 pub fn Haul.new(village: Village) -> Haul {
+  claim terms.downhill(result) is none
+
   [player] = village.cells_marked('@') else panic("a plan needs one player")
   [bell] = village.cells_marked('B') else panic("a plan needs one bell")
   if not (village.is_bare(bell.step(:west)) and village.is_bare(bell.step(:east))) {
@@ -326,6 +328,13 @@ pub fn Haul.act(edit self, action: Action) {
   for _ in 0..minutes {
     for index in 0..@carts.size { @drive(index) }
   }
+}
+
+// What this haul would become.
+pub fn Haul.after(self, action: Action) -> Haul {
+  var after = copy self
+  after.act(action)
+  after
 }
 
 // Each action returns the minutes that it took.

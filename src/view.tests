@@ -52,6 +52,25 @@ test "a warning stays until it's answered, and yes lets the sledge run" {
   expect sitting.press("").contains("no pull either way")
 }
 
+test "n, q and Esc all say no, and leave the game as it was" {
+  var sitting = sit_down()
+  before = sitting.press(to_the_hill)
+  game = copy sitting.app.game()
+  expect sitting.press("\r").contains("Let it go?")
+  expect sitting.press(each("n", "q", "\x1b")) == before and sitting.app.game() == game
+}
+
+test "neither time, nor help, nor a small window answers a warning" {
+  var sitting = sit_down()
+  warned = sitting.press("{to_the_hill}\r")
+  sitting.session.advance(10s)
+  expect sitting.press("") == warned and sitting.press("?y") == warned
+  sitting.session.resize((79, 24))
+  _ = sitting.press("y")
+  sitting.session.resize((80, 24))
+  expect sitting.press("") == warned
+}
+
 test "a haul is kept while the player is in the menu, and starting over can be undone" {
   expect screen_after("llq").contains("under way")
   expect screen_after("llqj\rlqk\r") == screen_after("ll")
