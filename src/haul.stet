@@ -284,10 +284,15 @@ pub fn Haul.act(edit self, action: Action) {
   claim if succeeds {
     match action {
       :heave(way) => terms.has_rolled(old @sledge, way, @sledge)
-      :walk(_) if old @is_carrying and not @is_carrying =>
-        not terms.has_enough_rollers(old self) and terms.is_jacked_up(old @sledge, @sledge)
+      :walk(side) if old @is_carrying and not @is_carrying => not terms.has_enough_rollers(old self)
+        and terms.is_jacked_up(old @sledge, @sledge)
+        and any part in @sledge.track.last_items(3) { terms.is_step(@player, side, part.cell) }
       else => @sledge == old @sledge
     }
+  }
+
+  claim if succeeds {
+    @minutes == old @minutes + terms.minutes_for(old self, action, self)
   }
 
   // A wedge or a rope only comes or goes by the player's hand, one at a time.

@@ -149,6 +149,7 @@ test "a runaway grounds when its rollers run out, and can be jacked up onto anot
   expect run_out(edit haul) == 3 and haul.sledge.roller_count() == 1
   expect play(edit haul, ">") fails :grounded
   play(edit haul, "ESoEEE")
+  expect haul.sledge.rollers[5]
   expect haul.sledge.roller_count() == 2 and not haul.is_carrying and haul.player == at(3, 1)
   expect haul.minutes == 22 and haul.is_running()
 }
@@ -297,4 +298,28 @@ test "on a bend, a log behind is end on if it points along the tail" {
   expect play(edit haul, "<") fails :blocked(:log_end_on)
   play(edit haul, "x<")
   expect haul.sledge.bell().cell == at(1, 1) and haul.sledge.rollers[0]
+}
+
+test "the dots stop at a wedge" {
+  var haul = haul_on([".B..@."])
+  play(edit haul, "w")
+  expect haul.course().map(stretch => stretch.cell) == [at(3, 0)]
+}
+
+test "the player steps aside from a sledge that comes at a slant" {
+  var haul = haul_on(["...@..", ".B.o..", "......", "......"])
+  play(edit haul, "SxSE>>")
+  expect haul.sledge.nose().cell == at(4, 2) and haul.player == at(5, 2)
+}
+
+test "every cart goes a cell for each minute that an action takes" {
+  var haul = haul_on(["E===.S", "E===.=", ".B..@="])
+  play(edit haul, ">")
+  expect haul.carts.map(cart => cart.cell) == [at(2, 0), at(2, 1), at(5, 2)]
+}
+
+test "a cart knocks a log to its left if there's no room on its right" {
+  var haul = haul_on(["....@o.", ".B.....", "E======", "#######"])
+  play(edit haul, "EoSSo.E")
+  expect haul.logs == [Log { cell: at(5, 1), angle: :rising }]
 }

@@ -48,11 +48,23 @@ fn roller_places(haul: Haul) -> List<Int> {
   places
 }
 
+fn is_open(village: Village, cell: Cell) -> Bool {
+  village.plan.get(cell.y)?.get(cell.x) is some(mark) and not "#C%wT".has(mark)
+}
+
 fn expect_nothing_overlaps(haul: Haul) {
   heavy = sledge_cells(haul) + haul.carts.map(cart => cart.cell)
   things = heavy + haul.logs.map(log => log.cell) + haul.wedges
   expect Set.of(things).size == things.size and not heavy.has(haul.player)
-  expect (things + [haul.player]).all(cell => not haul.village.ground(cell).is_solid)
+  expect (things + [haul.player]).all(cell => is_open(haul.village, cell))
+
+  // The player could walk wherever the sledge has been.
+  track = haul.sledge.track
+  for i in 1..track.size {
+    (from, to) = (track[i - 1].cell, track[i].cell)
+    expect is_open(haul.village, Cell { x: from.x, y: to.y })
+      or is_open(haul.village, Cell { x: to.x, y: from.y })
+  }
 }
 
 fn expect_kit_is_whole(haul: Haul) {

@@ -1,7 +1,7 @@
 // What the words in the rules mean, for the claims to use. These go by NOTES.md and the marks on a
 // plan. They repeat some of the code on purpose: if they called it, one slip would change both.
 import ./grid { Cell, Heading }
-import ./haul { Haul }
+import ./haul { Action, Haul }
 import ./log { Angle }
 import ./sledge { Sledge, Stretch, Way, one_if }
 import ./village { Village }
@@ -286,4 +286,14 @@ pub spec fn may_heave(haul: Haul, way: Way) -> Bool {
     and every tree in haul.ropes { is_in_reach(tree, bell_after) }
     and has_enough_rollers(haul)
     and rollers_after(haul, way) >= rollers_needed(haul.village, bell_after)
+}
+
+// The minutes that an action took, given what came of it.
+pub spec fn minutes_for(before: Haul, action: Action, after: Haul) -> Int {
+  match action {
+    :heave(_) => 2
+    :walk(_) if after.sledge != before.sledge => 15
+    :walk(_) if mark_at(after.village, after.player) == '~' => 2
+    else => 1
+  }
 }

@@ -64,6 +64,7 @@ pub fn Village.ground(self, cell: Cell) -> Ground {
   spec marked = terms.mark_at(self, cell)
   claim result.is_solid == terms.is_solid(self, cell)
   claim result.rollers == terms.rollers_needed(self, cell)
+  claim result.walk_minutes == if marked == '~' { 2 } else { 1 }
   claim (result is :tower_floor) == (marked == 'X')
   claim (result is :tree) == (marked == 'T')
   claim (result is :road) == (marked is '=' | 'E' | 'S')
