@@ -133,3 +133,62 @@ test "the bell rings when it's home, and the menu keeps the best time" {
   expect sitting.press("R..\r").contains("Home in 4 minutes")
   expect sitting.press("n").contains("2 min ♪♪♪")
 }
+
+fn sit_down_in(plan: List<Text>) -> Sitting {
+  var sitting = Sitting {
+    ..sit_down(),
+    app: App.of([Village { name: "Test", wedges: 1, ropes: 1, plan }]),
+  }
+
+  _ = sitting.press("\r")
+  sitting
+}
+
+// Says yes to the warning, and waits for the sledge to stop.
+fn Sitting.let_go(edit self) -> Text {
+  _ = @press("y")
+  for _ in 0..9 {
+    @session.advance(run_beat)
+    _ = @press("")
+  }
+
+  @press("")
+}
+
+test "a warning says how the run will end, and then it ends that way" {
+  (plan, keys, forecast, ending): (List<Text>, Str, Str, Str) = each(
+    (["@.....", ".B>>.."], "", "run 2 cells and come to rest.", "no pull either way"),
+    (["@.....", ".B<<.."], "", "run 1 cell and come to rest.", "no pull either way"),
+    ([".....@", ".B>>>>"], "jwk", "run 1 cell and be caught.", "held by wedge"),
+    (["@.......", ".B>>>>>>"], "", "run 3 cells and run aground.", "1 under it"),
+    (["@.....", ".B>>>#"], "", "run 1 cell and CRASH", "The bell has cracked"),
+    (["@....S", ".B>>>="], "", "run 1 cell and CRASH", "The bell has cracked"),
+    (["@....", ".B>X."], "", "run 1 cell and come to rest.", "The bell is home!"),
+  )
+
+  var sitting = sit_down_in(plan)
+  expect sitting.press("{keys}\r").contains("It would {forecast}")
+  expect sitting.let_go().contains(ending)
+}
+
+test "the warning is shown for a sledge that's aground too" {
+  var sitting = sit_down_in(["@.......", ".B>>>>>>"])
+  _ = sitting.press("\r")
+  _ = sitting.let_go()
+  expect sitting.press("llllllljw").contains("held by wedge")
+  expect sitting.press("w").contains("It would stay only because it's aground.")
+}
+
+test "a cart isn't named as holding the sledge" {
+  var sitting = sit_down_in(["T@...", ".B>>S"])
+  screen = sitting.press("r\r")
+  expect screen.contains("held by rope") and not screen.contains("& cart")
+}
+
+test "a bell that runs home by itself earns its time, and Esc goes to the menu" {
+  var sitting = sit_down_in(["@....", ".B>X."])
+  _ = sitting.press("\r")
+  _ = sitting.let_go()
+  expect sitting.app.visits[0].best == 2
+  expect sitting.press("\x1b").contains("↑ ↓ choose")
+}
