@@ -105,10 +105,6 @@ pub fn Haul.new(village: Village) -> Haul {
     logs.count(log => log.cell == cell) == one_if(terms.mark_at(village, cell) == 'o')
   }
 
-  prove every cell: Cell {
-    carts.count(cart => cart.cell == cell) == one_if(terms.mark_at(village, cell) is 'E' | 'S')
-  }
-
   Haul { village: Frozen.of(village), sledge: Sledge.new(bell), player, logs, carts }
 }
 

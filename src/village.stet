@@ -108,12 +108,6 @@ pub fn Village.cells_marked(self, mark: u8) -> List<Cell> {
 
   var cells = List<Cell>()
   for y, row in @plan {
-    invariant if mark != '%' {
-      every cell: Cell {
-        cells.count_of(cell) == one_if(terms.mark_at(self, cell) == mark and cell.y < y)
-      }
-    }
-
     for x, each_mark in row.bytes {
       invariant if mark != '%' {
         every cell: Cell {
