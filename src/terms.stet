@@ -6,35 +6,7 @@ import ./log { Angle }
 import ./sledge { Sledge, Stretch, Way, one_if }
 import ./village { Village }
 
-// Beyond the plan it's all hedge.
-pub spec fn mark_at(village: Village, cell: Cell) -> u8 {
-  opaque
-  village.plan.get(cell.y)?.get(cell.x) else '%'
-}
-
-// Houses, the church, hedges, water and trees.
-pub spec fn is_solid(village: Village, cell: Cell) -> Bool {
-  mark_at(village, cell) is '#' | 'C' | '%' | 'w' | 'T'
-}
-
-// A step is walled off if it ends in something solid, or goes between two solid cells.
-pub spec fn is_walled_off(village: Village, from: Cell, to: Cell) -> Bool {
-  is_solid(village, to)
-    or is_solid(village, Cell { x: from.x, y: to.y })
-      and is_solid(village, Cell { x: to.x, y: from.y })
-}
-
-pub spec fn rollers_needed(village: Village, cell: Cell) -> Int {
-  match mark_at(village, cell) {
-    '~' => 4
-    ',' => 3
-    else => 2
-  }
-}
-
-pub spec fn has_enough_rollers(haul: Haul) -> Bool {
-  haul.sledge.rollers.count_of(true) >= rollers_needed(haul.village, haul.sledge.bell().cell)
-}
+// ---- Places and directions
 
 pub spec fn eastward(heading: Heading) -> Int {
   match heading {
@@ -65,14 +37,69 @@ pub spec fn is_around(one: Cell, other: Cell) -> Bool {
   max((one.x - other.x).abs(), (one.y - other.y).abs()) == 1
 }
 
+// The same heading, or half a corner to either side of it.
+pub spec fn is_gentle_bend(from: Heading, to: Heading) -> Bool {
+  eastward(from) * eastward(to) + southward(from) * southward(to) > 0
+}
+
+pub spec fn distance_squared(one: Cell, other: Cell) -> Int {
+  (one.x - other.x) * (one.x - other.x) + (one.y - other.y) * (one.y - other.y)
+}
+
 // This cell has joined the list or left it, and no other has.
 pub spec fn is_toggled(before: [Cell], cell: Cell, after: [Cell]) -> Bool {
   every other: Cell { (after.has(other) != before.has(other)) == (other == cell) }
 }
 
-// The same heading, or half a corner to either side of it.
-pub spec fn is_gentle_bend(from: Heading, to: Heading) -> Bool {
-  eastward(from) * eastward(to) + southward(from) * southward(to) > 0
+// ---- The map
+
+// Beyond the plan it's all hedge.
+pub spec fn mark_at(village: Village, cell: Cell) -> u8 {
+  opaque
+  village.plan.get(cell.y)?.get(cell.x) else '%'
+}
+
+// Houses, the church, hedges, water and trees.
+pub spec fn is_solid(village: Village, cell: Cell) -> Bool {
+  mark_at(village, cell) is '#' | 'C' | '%' | 'w' | 'T'
+}
+
+// A step is walled off if it ends in something solid, or goes between two solid cells.
+pub spec fn is_walled_off(village: Village, from: Cell, to: Cell) -> Bool {
+  is_solid(village, to)
+    or is_solid(village, Cell { x: from.x, y: to.y })
+      and is_solid(village, Cell { x: to.x, y: from.y })
+}
+
+pub spec fn rollers_needed(village: Village, cell: Cell) -> Int {
+  match mark_at(village, cell) {
+    '~' => 4
+    ',' => 3
+    else => 2
+  }
+}
+
+// How far the slope at one cell drops on the way to another. Its arrow points downhill.
+pub spec fn drop(village: Village, from: Cell, to: Cell) -> Int {
+  match mark_at(village, from) {
+    '>' => to.x - from.x
+    '<' => from.x - to.x
+    'v' => to.y - from.y
+    '^' => from.y - to.y
+    else => 0
+  }
+}
+
+// ---- What's in a cell
+
+spec fn has_log(haul: Haul, cell: Cell) -> Bool { haul.logs.count(log => log.cell == cell) > 0 }
+
+spec fn has_cart(haul: Haul, cell: Cell) -> Bool {
+  any cart in haul.carts { cart.cell == cell }
+}
+
+spec fn is_filled(haul: Haul, cell: Cell) -> Bool {
+  has_cart(haul, cell) or is_solid(haul.village, cell)
 }
 
 // How many things stand on a cell that the player can't walk over.
@@ -88,6 +115,8 @@ pub spec fn bulk_at(haul: Haul, cell: Cell) -> Int {
 pub spec fn litter_at(haul: Haul, cell: Cell) -> Int {
   haul.logs.count(log => log.cell == cell) + haul.wedges.count_of(cell)
 }
+
+// ---- What's in the sledge's way
 
 // Whether a move would take the sledge into this cell. Going back, it retraces its track.
 pub spec fn is_next(sledge: Sledge, way: Way, cell: Cell) -> Bool {
@@ -122,14 +151,6 @@ pub spec fn is_chocked_at(haul: Haul, end: Stretch, next: Cell) -> Bool {
     or any log in haul.logs { log.cell == next and is_end_on(log.angle, end.heading) }
 }
 
-spec fn has_cart(haul: Haul, cell: Cell) -> Bool {
-  any cart in haul.carts { cart.cell == cell }
-}
-
-spec fn is_filled(haul: Haul, cell: Cell) -> Bool {
-  has_cart(haul, cell) or is_solid(haul.village, cell)
-}
-
 // Whether a cart is in the next cell, or leaves no gap on the way to it.
 pub spec fn meets_cart_at(haul: Haul, end: Stretch, next: Cell) -> Bool {
   has_cart(haul, next)
@@ -162,60 +183,20 @@ pub spec fn is_clear(haul: Haul, way: Way) -> Bool {
   not is_chocked(haul, way) and not meets_cart(haul, way)
 }
 
-// Where a move may leave the player. One who's in its path steps aside, or climbs over the sledge
-// to the cell that it leaves.
-pub spec fn makes_way(haul: Haul, way: Way, after: Cell) -> Bool {
-  if not is_next(haul.sledge, way, haul.player) { return after == haul.player }
-  is_beside(haul.player, after) or after == trailing(haul.sledge, way).cell
+// ---- Rollers, and what a move does
+
+pub spec fn has_enough_rollers(haul: Haul) -> Bool {
+  haul.sledge.rollers.count_of(true) >= rollers_needed(haul.village, haul.sledge.bell().cell)
 }
 
-// How far the slope at one cell drops on the way to another. Its arrow points downhill.
-pub spec fn drop(village: Village, from: Cell, to: Cell) -> Int {
-  match mark_at(village, from) {
-    '>' => to.x - from.x
-    '<' => from.x - to.x
-    'v' => to.y - from.y
-    '^' => from.y - to.y
-    else => 0
-  }
+// Whether a move would leave a roller behind.
+spec fn drops_roller(sledge: Sledge, way: Way) -> Bool {
+  sledge.rollers[if way is :forward { 0 } else { 5 }]
 }
 
-// The ground under the bell pulls it along the line from the bell to the nose.
-pub spec fn downhill(haul: Haul) -> Way? {
-  toward_nose = drop(haul.village, haul.sledge.bell().cell, haul.sledge.nose().cell)
-  if toward_nose > 0 { :forward } else if toward_nose < 0 { :back } else { none }
-}
-
-pub spec fn distance_squared(one: Cell, other: Cell) -> Int {
-  (one.x - other.x) * (one.x - other.x) + (one.y - other.y) * (one.y - other.y)
-}
-
-// A rope holds only if the move would take the bell further from its tree.
-pub spec fn is_roped(haul: Haul, way: Way) -> Bool {
-  any tree in haul.ropes {
-    distance_squared(tree, leading(haul.sledge, way).cell)
-      > distance_squared(tree, haul.sledge.bell().cell)
-  }
-}
-
-pub spec fn is_held(haul: Haul, way: Way) -> Bool { is_chocked(haul, way) or is_roped(haul, way) }
-
-pub spec fn is_loose(haul: Haul) -> Bool { downhill(haul) is some(way) and not is_held(haul, way) }
-
-pub spec fn is_over(haul: Haul) -> Bool {
-  haul.is_cracked or mark_at(haul.village, haul.sledge.bell().cell) == 'X'
-}
-
-pub spec fn is_running(haul: Haul) -> Bool {
-  is_loose(haul) and has_enough_rollers(haul) and not is_over(haul)
-}
-
-// Whether it would have run on this way, but for a wall.
-pub spec fn hits_wall(haul: Haul, way: Way) -> Bool {
-  downhill(haul) == way
-    and has_enough_rollers(haul)
-    and meets_wall(haul, way)
-    and not is_roped(haul, way)
+pub spec fn rollers_after(haul: Haul, way: Way) -> Int {
+  meets_log = any log in haul.logs { is_next(haul.sledge, way, log.cell) }
+  haul.sledge.rollers.count_of(true) + one_if(meets_log) - one_if(drops_roller(haul.sledge, way))
 }
 
 // The sledge has gone one cell along its track, and each roller that stays beneath it has gone half
@@ -251,13 +232,6 @@ pub spec fn is_jacked_up(before: Sledge, after: Sledge) -> Bool {
     }
 }
 
-spec fn has_log(haul: Haul, cell: Cell) -> Bool { haul.logs.count(log => log.cell == cell) > 0 }
-
-// Whether a move would leave a roller behind.
-spec fn drops_roller(sledge: Sledge, way: Way) -> Bool {
-  sledge.rollers[if way is :forward { 0 } else { 5 }]
-}
-
 // A move has taken on the log in its path, and left the last roller in the cell that it was in. The
 // other logs lie where they did.
 pub spec fn has_swapped_logs(before: Haul, way: Way, after: Haul) -> Bool {
@@ -271,10 +245,50 @@ pub spec fn has_swapped_logs(before: Haul, way: Way, after: Haul) -> Bool {
   }
 }
 
-pub spec fn rollers_after(haul: Haul, way: Way) -> Int {
-  meets_log = any log in haul.logs { is_next(haul.sledge, way, log.cell) }
-  haul.sledge.rollers.count_of(true) + one_if(meets_log) - one_if(drops_roller(haul.sledge, way))
+// Where a move may leave the player. One who's in its path steps aside, or climbs over the sledge
+// to the cell that it leaves.
+pub spec fn makes_way(haul: Haul, way: Way, after: Cell) -> Bool {
+  if not is_next(haul.sledge, way, haul.player) { return after == haul.player }
+  is_beside(haul.player, after) or after == trailing(haul.sledge, way).cell
 }
+
+// ---- Slopes, and what holds the sledge
+
+// The ground under the bell pulls it along the line from the bell to the nose.
+pub spec fn downhill(haul: Haul) -> Way? {
+  toward_nose = drop(haul.village, haul.sledge.bell().cell, haul.sledge.nose().cell)
+  if toward_nose > 0 { :forward } else if toward_nose < 0 { :back } else { none }
+}
+
+// A rope holds only if the move would take the bell further from its tree.
+pub spec fn is_roped(haul: Haul, way: Way) -> Bool {
+  any tree in haul.ropes {
+    distance_squared(tree, leading(haul.sledge, way).cell)
+      > distance_squared(tree, haul.sledge.bell().cell)
+  }
+}
+
+pub spec fn is_held(haul: Haul, way: Way) -> Bool { is_chocked(haul, way) or is_roped(haul, way) }
+
+pub spec fn is_loose(haul: Haul) -> Bool { downhill(haul) is some(way) and not is_held(haul, way) }
+
+pub spec fn is_over(haul: Haul) -> Bool {
+  haul.is_cracked or mark_at(haul.village, haul.sledge.bell().cell) == 'X'
+}
+
+pub spec fn is_running(haul: Haul) -> Bool {
+  is_loose(haul) and has_enough_rollers(haul) and not is_over(haul)
+}
+
+// Whether it would have run on this way, but for a wall.
+pub spec fn hits_wall(haul: Haul, way: Way) -> Bool {
+  downhill(haul) == way
+    and has_enough_rollers(haul)
+    and meets_wall(haul, way)
+    and not is_roped(haul, way)
+}
+
+// ---- Actions
 
 pub spec fn is_in_reach(tree: Cell, bell: Cell) -> Bool { distance_squared(tree, bell) <= 7 * 7 }
 
