@@ -235,10 +235,11 @@ pub fn Haul.run(edit self) {
   spec was = old self
   claim if terms.is_running(was) and terms.downhill(was) is some(way) {
     if terms.meets_cart(was, way) {
-      @is_cracked and @sledge == was.sledge
+      @is_cracked and @sledge == was.sledge and @player == was.player
     } else {
       terms.has_rolled(was.sledge, way, @sledge)
         and terms.has_swapped_logs(was, way, self)
+        and terms.makes_way(was, way, @player)
         and @is_cracked == terms.hits_wall(self, way)
     }
   } else {
