@@ -4,6 +4,8 @@
 - **Is a wedge or rope on level ground a "last restraint"?** Decided no: it holds nothing back, so it comes away without a warning.
 - **Who decides when the founder levers?** Decided that the player calls each heave, and that the village waits between keys.
 - **How many rollers are "enough"?** Decided two in a lane, and more on soft ground.
+- **May the sledge squeeze between a cart and a wall, or two carts, that touch at a corner?** Decided no, since the player can't. A heave is refused until the cart has gone, and a runaway cracks the bell.
+- **Going back round a bend, which way is "end on"?** Decided that it's along the tail, though the step back may be half a corner off that line.
 
 ## Rules that must always hold
 1. For every two cells that the sledge advances, the rollers beneath it advance exactly one.
@@ -11,7 +13,7 @@
 3. On a slope the sledge runs downhill unless it's held, and a held sledge stays put.
 4. I'm always warned before I release the last restraint, and saying no changes nothing.
 5. No log, wedge or rope is ever lost or made.
-6. The sledge, the carts and I never pass through a wall or each other.
+6. The sledge, the carts and I never pass through a wall or each other. Houses, the church, hedges, water and trees are all walls, and so are two of them that touch at a corner.
 7. Every village can be finished within its par.
 
 ## Other rules
@@ -20,14 +22,14 @@
 - The founder refuses a heave that would leave too few rollers, so only a runaway can ground the sledge.
 - Only the ground under the bell counts, for slopes, for the rollers needed and for getting home. The pull goes along the line from the bell to the nose, so a sledge that points straight across a slope isn't pulled.
 - A runaway has no momentum. It stops on the level, at a wedge or an end-on log, when a rope takes hold or when it's short of rollers. Reaching a cart or anything solid while still on the slope cracks the bell.
-- Two solid cells that touch at a corner are one wall. Nor can the sledge go between a cart and a wall or another cart that it touches at a corner. It can round a single corner.
+- The sledge can go at a slant round a single corner.
 - A wall or an end-on log that the sledge already rests against holds it, as a wedge does. A cart doesn't.
 - The warning also comes before heaving onto a slope unheld or past the tree that holds it, and before jacking up an unheld sledge. It takes only y, or n, q or Esc for no.
 - A wedge doesn't follow the sledge, so a climb needs a rope. A descent can be made by letting it run onto a wedge.
 - A rope passes over anything between the bell and its tree. It holds only if the next cell would take the bell further from that tree.
 - A log is laid square to the course. A cell holds one log or one wedge, and the player can walk over either but not over the sledge.
 - A player in the sledge's path steps aside, or climbs over it if there's no room.
-- Heaving back retraces the track, as far as the start. A log behind is end on if it points along the tail.
+- Heaving back retraces the track, as far as the start.
 - A cart goes a cell a minute. It turns at the end of its road, or after waiting three minutes. A log that it knocks aside is turned too.
 - Each village keeps its haul and its best time until the program ends. Undo gives the minutes back. It never sets the sledge running, but can go back with no warning to when it was aground and unheld.
 - In a window under 80 by 24 the game stands still, since a warning could be out of sight.

@@ -24,15 +24,24 @@ It needs a terminal of at least 80 by 24, and looks best in 256 colors. Nothing 
 Get the bell `▟▙` onto the `++` under the tower. The dots show where the sledge will go, and the picture below the map shows its rollers. To begin, open Foundry Green and press Enter three times. Then fetch a log, lay it on the first dot, and heave again.
 
 ## What's proved
-- While the sledge goes two cells forward or back, each roller that stays beneath it goes exactly one.
-- The sledge never moves on fewer rollers than the ground under the bell needs, and never on fewer than two.
-- On a slope and with enough rollers, each beat of a run takes the sledge one cell downhill, or cracks the bell on a cart, unless it's held. If it's held, it stays. It never runs onto a wedge, into a wall, or away from a tree that it's tied to.
-- No action sets the sledge running, or takes away its last hold on a slope, without a yes. The game makes sure by trying each action on a copy. A warning only comes when the sledge would be unheld, and saying no changes nothing.
-- No action or run loses or makes a log, and no more wedges or ropes are in use than the village has. A refused action changes nothing.
+These hold on any map. The claims take their words, such as solid, downhill and held, from src/terms.stet, which reads the marks on the plan and doesn't call the game's rules. It shares only which cells of the track are the nose, the bell and the tail. Undo and starting over put back a whole haul, so what's said here of moves and actions isn't about them.
+
+- **Rollers.** A heave or a run moves the sledge a cell at a time, forward or back, and each roller that stays beneath it half a cell. So they go one for its two. Nothing else moves either, though jacking up adds a roller.
+- **Enough of them.** The sledge never moves on fewer than 2 rollers, or 3 with the bell over grass, or 4 over mud.
+- **Heaves.** Unless the sledge is running or the haul is over, the founder heaves exactly when the way is clear, every rope would still reach, and there are enough rollers before and after.
+- **Slopes.** With enough rollers and nothing holding it, each beat of a run takes the sledge one cell the way that the slope pulls, or cracks the bell on a cart. It also cracks if it would have run on but for a wall. Only a wall, a wedge, an end-on log or a rope holds it, and then it stays. The bell never runs uphill, or away from a tree that it's tied to.
+- **The warning.** No key sets the sledge running or takes away its last hold on a slope, except y in answer to a warning that the help isn't hiding. Undo can go back to a sledge that was aground and unheld, but never to one that was running. With a warning up, n, q and Esc leave the haul as it was, and neither another key nor the timer answers it. A warning only comes when the sledge would be unheld. The game makes sure by trying each action on a copy.
+- **Nothing is lost.** No action or run loses or makes a log. A wedge or a rope comes or goes only by its own action, where the player stands, and no more are in use than the village has. A refused action changes nothing.
+- **Nothing passes through anything.** The sledge, carts, logs and wedges never share a cell with each other or with a house, the church, a hedge, water or a tree. The player shares one only with a log or a wedge. The sledge never goes between two walls or carts that touch at a corner. The player moves a cell north, south, east or west, or climbs over the sledge when in its path.
+- **The clock.** Each action takes the minutes that NOTES.md gives, and a run takes none.
+
+The proofs begin at a key that has been read, and end at the game's state. They say nothing of a call that panics. That a plan has only known marks, one player, one bell and room for the sledge is checked at run time.
 
 ## What's only tested
-- Reading the map, which way a slope pulls, and that nothing else counts as holding the sledge.
-- Steering, where a freed log lands, the rope's reach, the carts, and what a warning forecasts.
-- That nothing overlaps, and that undo goes all the way back. Both are checked in random play.
-- That every village can be finished within its par, with no warning. A scripted hand plays each one.
-- The keys, the screen, and the timer that beats out a run. A script plays the first village through the built program.
+- Which action each key asks for, and that actions other than a heave are allowed when they should be.
+- That the timer beats out a run, and that a run ends. It could rock for ever between slopes that faced each other, and no village has any.
+- The screen: that a warning is shown, that its forecast comes true, and that the arrows and the dots point the right way.
+- Steering, the angle of a log that's laid or freed, and which side the player steps to.
+- When the carts move, wait and turn, and where they knock a log. Each move is proved to be one cell along a road.
+- That undo goes all the way back, which is checked in random play.
+- That every village can be finished within its par, with no warning. A scripted hand plays each one, and a script plays the first through the built program.
