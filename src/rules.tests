@@ -90,9 +90,20 @@ fn expect_fair_move(before: Haul, after: Haul) {
   // Each roller has gone half a cell, and is still beneath the sledge or lies in that cell.
   for place in roller_places(before) {
     now = place + moved
-    expect roller_places(after).has(now)
-      or after.logs.any(log => log.cell == before.sledge.track[now / 2].cell)
+    if roller_places(after).has(now) { continue }
+    cell = before.sledge.track[now / 2].cell
+    expect after.logs.any(log => log.cell == cell) != has_cart_entered(before, after, cell)
   }
+}
+
+// A heave takes two minutes, in which a cart can drive in behind it and knock the freed log aside.
+fn has_cart_entered(before: Haul, after: Haul, cell: Cell) -> Bool {
+  for index, cart in before.carts {
+    now = after.carts[index].cell
+    if now == cell or cart.ahead() == cell and now == cell.step(cart.heading) { return true }
+  }
+
+  false
 }
 
 // The yard's slopes fall east and west, so a cell's height goes by its column.
@@ -132,6 +143,10 @@ fn wander(seed: u64) -> Int {
 }
 
 test "the rules hold whatever the player does" (seed: u64) { _ = wander(seed) }
+
+test "they hold when a cart knocks aside a log that has just dropped out" {
+  _ = wander(64819609817)
+}
 
 test "random play does set the sledge running" {
   var runs = 0
