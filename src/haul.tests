@@ -251,6 +251,22 @@ test "it waits for a cart that touches a wall or another cart at a corner" {
   expect play(edit haul, "SxN>>") fails :blocked(:cart)
 }
 
+test "it waits too if the cart closes the gap once the nose, or the bell, is through" {
+  var haul = haul_on(["...@...", ".B.o#..", "E===...", ".......", "......."])
+  play(edit haul, each("SxN>>....", "SxN>>>.."))
+  expect haul.carts[0].cell == at(3, 2)
+  heave = each(">", "<")
+  expect play(edit haul, heave) fails :blocked(:cart)
+  play(edit haul, "..{heave}")
+}
+
+test "a runaway cracks the bell if a cart has closed the gap on its tail" {
+  var haul = haul_on(["...@...", ".B.o#..", "E===>..", ".......", "......."])
+  play(edit haul, "SxN>>..>")
+  haul.run()
+  expect haul.is_cracked and haul.sledge.tail().cell == at(3, 1)
+}
+
 test "a log that lies end on still holds the sledge while a cart stands beside it" {
   var haul = haul_on(["...@..", ".B>oE.", "...#o.", "......"])
   play(edit haul, "SxNEESSWzE>")

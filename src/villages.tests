@@ -112,3 +112,19 @@ test "in Crook Lane it can't get between the houses behind the tower" {
   follow(edit game, [:haul_to(32, 7, :southeast)])
   expect game.request(:heave(:forward)) fails :blocked(:wall)
 }
+
+test "in Market Cross the bell can't follow the nose between a house and a cart" {
+  var game = Game.new(all[4])
+  follow(edit game, [
+    :haul_to(13, 4, :southeast),
+    :haul_to(15, 6, :south),
+    :haul_to(15, 8, :southwest),
+  ])
+
+  // Let a cart go by, put the nose across its road, and wait for it to come back.
+  for _ in 0..31 { game.request(:wait) }
+  game.request(:heave(:forward))
+  for _ in 0..25 { game.request(:wait) }
+  expect game.haul.carts.any(cart => cart.cell == Cell { x: 15, y: 9 })
+  expect game.request(:heave(:forward)) fails :blocked(:cart)
+}
