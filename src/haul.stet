@@ -85,6 +85,13 @@ pub type Haul {
       and terms.is_gentle_bend(@sledge.track[i - 1].heading, @sledge.track[i].heading)
   }
 
+  // However the sledge is moved, no part of it goes between a cart and a wall, or two carts.
+  claim every method {
+    not terms.is_squeeze(old self, (old @sledge).nose().cell, @sledge.nose().cell)
+      and not terms.is_squeeze(old self, (old @sledge).bell().cell, @sledge.bell().cell)
+      and not terms.is_squeeze(old self, (old @sledge).tail().cell, @sledge.tail().cell)
+  }
+
 spec fn Haul.log_count(self) -> Int {
   @logs.size + @sledge.roller_count() + if @is_carrying { 1 } else { 0 }
 }

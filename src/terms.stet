@@ -102,6 +102,11 @@ spec fn is_filled(haul: Haul, cell: Cell) -> Bool {
   has_cart(haul, cell) or is_solid(haul.village, cell)
 }
 
+// Whether a step goes between two cells that each have a cart or something solid.
+pub spec fn is_squeeze(haul: Haul, from: Cell, to: Cell) -> Bool {
+  is_filled(haul, Cell { x: from.x, y: to.y }) and is_filled(haul, Cell { x: to.x, y: from.y })
+}
+
 // How many things stand on a cell that the player can't walk over.
 pub spec fn bulk_at(haul: Haul, cell: Cell) -> Int {
   one_if(is_solid(haul.village, cell))
