@@ -4,7 +4,7 @@
 - **Is a wedge or rope on level ground a "last restraint"?** Decided no: it holds nothing back, so it comes away without a warning.
 - **Who decides when the founder levers?** Decided that the player calls each heave, and that the village waits between keys.
 - **How many rollers are "enough"?** Decided two in a lane, and more on soft ground.
-- **May the sledge squeeze between a cart and a wall, or two carts, that touch at a corner?** Decided no, since the player can't. A heave is refused until the cart has gone, and a runaway cracks the bell.
+- **May the sledge squeeze between a cart and a wall, or two carts, that touch at a corner?** Decided no, since the player can't. A heave is refused until the cart has gone, and a runaway cracks the bell, even if the nose is already through. Carters could hold back from such a gap instead.
 - **Going back round a bend, which way is "end on"?** Decided that it's along the tail, though the step back may be half a corner off that line.
 
 ## Rules that must always hold

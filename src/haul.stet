@@ -171,8 +171,18 @@ pub fn Haul.obstacle(self, way: Way) -> Obstacle? {
   if @heading_over(next, leading.heading) is none { return :log_end_on }
 
   // Carts come last, so that one that's passing can't hide what holds the sledge.
-  (one, other) = leading.cell.flanks(next)
-  if @has_cart(next) or @is_filled(one) and @is_filled(other) { :cart } else { none }
+  if @has_cart(next) or @has_no_gap(leading.cell, next) or @is_pinched() { :cart } else { none }
+}
+
+fn Haul.has_no_gap(self, from: Cell, to: Cell) -> Bool {
+  (one, other) = from.flanks(to)
+  @is_filled(one) and @is_filled(other)
+}
+
+// A cart can close a gap that the sledge is part way through, and then it can't go either way.
+fn Haul.is_pinched(self) -> Bool {
+  bell = @sledge.bell().cell
+  @has_no_gap(bell, @sledge.nose().cell) or @has_no_gap(@sledge.tail().cell, bell)
 }
 
 // Where the sledge would point after entering this cell, or none if a log lies end on there.

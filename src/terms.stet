@@ -156,11 +156,12 @@ pub spec fn is_chocked_at(haul: Haul, end: Stretch, next: Cell) -> Bool {
     or any log in haul.logs { log.cell == next and is_end_on(log.angle, end.heading) }
 }
 
-// Whether a cart is in the next cell, or leaves no gap on the way to it.
+// Whether a cart is in the next cell, or leaves no gap for some part of the sledge.
 pub spec fn meets_cart_at(haul: Haul, end: Stretch, next: Cell) -> Bool {
   has_cart(haul, next)
-    or is_filled(haul, Cell { x: end.cell.x, y: next.y })
-      and is_filled(haul, Cell { x: next.x, y: end.cell.y })
+    or is_squeeze(haul, end.cell, next)
+    or is_squeeze(haul, haul.sledge.bell().cell, haul.sledge.nose().cell)
+    or is_squeeze(haul, haul.sledge.tail().cell, haul.sledge.bell().cell)
 }
 
 // At the start of its track it's chocked behind, since there's no next cell.
