@@ -192,3 +192,11 @@ test "a bell that runs home by itself earns its time, and Esc goes to the menu" 
   expect sitting.app.visits[0].best == 2
   expect sitting.press("\x1b").contains("↑ ↓ choose")
 }
+
+test "the founder doesn't ask for a log when one wouldn't be enough" {
+  // It has three rollers, the last is about to drop out, and the mud needs four.
+  var sitting = sit_down_in(each(["@......", ".B.~o.."], ["@......", ".B.~..."]))
+  screen = sitting.press("\r\r")
+  expect screen.contains("2 min") and screen.contains("short of rollers")
+  expect not screen.contains("Lay a log") and not screen.contains("needs a log")
+}
