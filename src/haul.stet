@@ -294,6 +294,9 @@ pub fn Haul.act(edit self, action: Action) {
     succeeds == terms.may_heave(old self, way)
   }
 
+  // The founder's reason for refusing is true, so he only asks for a log if one would do.
+  claim if fails Refusal(reason) and action is :heave(way) { terms.explains(reason, old self, way) }
+
   // **A heave rolls the sledge the way that was called.** Nothing else moves it or its rollers.
   claim if succeeds {
     match action {
@@ -431,6 +434,7 @@ fn Haul.tie_or_untie(edit self) -> Int {
 // The founder won't lever the sledge off its rollers, since it's slow work to get it back on.
 fn Haul.heave(edit self, way: Way) -> Int {
   claim succeeds == terms.may_heave(old self, way)
+  claim if fails Refusal(reason) { terms.explains(reason, old self, way) }
   claim if succeeds {
     terms.has_rolled(old @sledge, way, @sledge)
       and terms.has_swapped_logs(old self, way, self)

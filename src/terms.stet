@@ -1,7 +1,7 @@
 // What the words in the rules mean, for the claims to use. These go by NOTES.md and the marks on a
 // plan. They repeat some of the code on purpose: if they called it, one slip would change both.
 import ./grid { Cell, Heading }
-import ./haul { Action, Haul }
+import ./haul { Action, Haul, Refusal }
 import ./log { Angle }
 import ./sledge { Sledge, Stretch, Way, one_if }
 import ./village { Village }
@@ -200,9 +200,14 @@ spec fn drops_roller(sledge: Sledge, way: Way) -> Bool {
   sledge.rollers[if way is :forward { 0 } else { 5 }]
 }
 
+spec fn meets_log(haul: Haul, way: Way) -> Bool {
+  any log in haul.logs { is_next(haul.sledge, way, log.cell) }
+}
+
 pub spec fn rollers_after(haul: Haul, way: Way) -> Int {
-  meets_log = any log in haul.logs { is_next(haul.sledge, way, log.cell) }
-  haul.sledge.rollers.count_of(true) + one_if(meets_log) - one_if(drops_roller(haul.sledge, way))
+  haul.sledge.rollers.count_of(true)
+    + one_if(meets_log(haul, way))
+    - one_if(drops_roller(haul.sledge, way))
 }
 
 // The sledge has gone one cell along its track, and each roller that stays beneath it has gone half
@@ -306,6 +311,30 @@ pub spec fn may_heave(haul: Haul, way: Way) -> Bool {
     and every tree in haul.ropes { is_in_reach(tree, bell_after) }
     and has_enough_rollers(haul)
     and rollers_after(haul, way) >= rollers_needed(haul.village, bell_after)
+}
+
+// Whether laying a log in its path would leave it with just enough rollers after a move.
+spec fn lacks_one_log(haul: Haul, way: Way) -> Bool {
+  not meets_log(haul, way)
+    and rollers_after(haul, way) + 1 == rollers_needed(haul.village, leading(haul.sledge, way).cell)
+}
+
+// Whether this is a true reason to give the player for refusing a heave.
+pub spec fn explains(reason: Refusal, haul: Haul, way: Way) -> Bool {
+  match reason {
+    :over => is_over(haul)
+    :running => is_running(haul)
+    :blocked(:wall) => meets_wall(haul, way)
+    :blocked(:wedge) => any wedge in haul.wedges { is_next(haul.sledge, way, wedge) }
+    :blocked(:log_end_on) => meets_log(haul, way) and is_chocked(haul, way)
+    :blocked(:cart) => meets_cart(haul, way)
+    :grounded => not has_enough_rollers(haul)
+    :rope_at_its_end => any tree in haul.ropes {
+      not is_in_reach(tree, leading(haul.sledge, way).cell)
+    }
+    :needs_a_log => lacks_one_log(haul, way)
+    else => false
+  }
 }
 
 // The minutes that an action took, given what came of it.
