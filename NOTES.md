@@ -19,7 +19,7 @@
 ## Other rules
 - A step takes a minute, or two into mud. A heave takes two, jacking up fifteen, and anything else one. A refused action and a runaway take none.
 - A log that's jacked under the sledge goes in the free place that's nearest the nose.
-- The founder refuses a heave that would leave too few rollers, so only a runaway can ground the sledge.
+- The founder refuses a heave that would leave too few rollers, so only a runaway can ground the sledge. He asks for a log if one would be enough, and otherwise says to back off and take on more.
 - Only the ground under the bell counts, for slopes, for the rollers needed and for getting home. The pull goes along the line from the bell to the nose, so a sledge that points straight across a slope isn't pulled.
 - A runaway has no momentum. It stops on the level, at a wedge or an end-on log, when a rope takes hold or when it's short of rollers. Reaching a cart or anything solid while still on the slope cracks the bell.
 - The sledge can go at a slant round a single corner.

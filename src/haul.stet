@@ -32,8 +32,9 @@ pub type Refusal =
   | tree_too_far
   | rope_at_its_end
   | blocked(Obstacle)
-  | grounded     // It hasn't enough rollers now.
-  | needs_a_log  // It wouldn't have enough after the move.
+  | grounded         // It hasn't enough rollers now.
+  | needs_a_log      // It would have enough after the move only with a log in its path.
+  | needs_more_logs  // Not even then.
   | running
   | over
 
@@ -449,7 +450,10 @@ fn Haul.heave(edit self, way: Way) -> Int {
 
   var moved = copy self
   moved.roll(way)
-  if not moved.has_enough_rollers() { fail Refusal.needs_a_log }
+  shortfall = moved.rollers_needed() - moved.sledge.roller_count()
+  has_log_in_path = @find_log(moved.sledge.leading(way).cell) is not none
+  if shortfall == 1 and not has_log_in_path { fail Refusal.needs_a_log }
+  if shortfall > 0 { fail Refusal.needs_more_logs }
   self = moved
   heave_minutes
 }

@@ -50,6 +50,13 @@ test "the bell needs three rollers over grass, and four over mud" {
   expect play(edit mud, ">") fails :needs_a_log
 }
 
+test "a sledge that's too short of rollers for the mud can back off and take on more" {
+  var haul = haul_on(["@..o...", ".B.~o.."])
+  expect play(edit haul, ">>") fails :needs_more_logs
+  play(edit haul, "<EEEoSo>>")
+  expect haul.sledge.bell().cell == at(3, 1)
+}
+
 test "the sledge stops at a wall, and backs up as far as it came" {
   var haul = haul_on(["@....", ".B..#"])
   expect play(edit haul, ">>") fails :blocked(:wall)

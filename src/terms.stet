@@ -303,6 +303,10 @@ pub spec fn hits_wall(haul: Haul, way: Way) -> Bool {
 
 pub spec fn is_in_reach(tree: Cell, bell: Cell) -> Bool { distance_squared(tree, bell) <= 7 * 7 }
 
+spec fn runs_short(haul: Haul, way: Way) -> Bool {
+  rollers_after(haul, way) < rollers_needed(haul.village, leading(haul.sledge, way).cell)
+}
+
 // The founder heaves if the way is clear, every rope would still reach, and there are enough
 // rollers both before and after.
 pub spec fn may_heave(haul: Haul, way: Way) -> Bool {
@@ -310,7 +314,7 @@ pub spec fn may_heave(haul: Haul, way: Way) -> Bool {
   is_clear(haul, way)
     and every tree in haul.ropes { is_in_reach(tree, bell_after) }
     and has_enough_rollers(haul)
-    and rollers_after(haul, way) >= rollers_needed(haul.village, bell_after)
+    and not runs_short(haul, way)
 }
 
 // Whether laying a log in its path would leave it with just enough rollers after a move.
@@ -333,6 +337,7 @@ pub spec fn explains(reason: Refusal, haul: Haul, way: Way) -> Bool {
       not is_in_reach(tree, leading(haul.sledge, way).cell)
     }
     :needs_a_log => lacks_one_log(haul, way)
+    :needs_more_logs => runs_short(haul, way) and not lacks_one_log(haul, way)
     else => false
   }
 }

@@ -199,4 +199,5 @@ test "the founder doesn't ask for a log when one wouldn't be enough" {
   screen = sitting.press("\r\r")
   expect screen.contains("2 min") and screen.contains("short of rollers")
   expect not screen.contains("Lay a log") and not screen.contains("needs a log")
+  expect screen.contains("Back off, and take on more.") and screen.contains("for more logs")
 }

@@ -52,6 +52,7 @@ pub table refusal(reason: Refusal) -> Str {
   :blocked(:cart)       => "A cart is in the way. Let it pass."
   :grounded             => "It's aground. Walk into the sledge with a log to jack it up."
   :needs_a_log          => "It would run short of rollers. Lay a log just in its path."
+  :needs_more_logs      => "It would run short of rollers even with a log. Back off, and take on more."
   :running              => "It's running away!"
   :over                 => "This haul is over."
 }
@@ -102,6 +103,7 @@ pub fn next_heave(haul: Haul) -> Str {
       :blocked(_) => "blocked"
       :grounded => "aground"
       :needs_a_log => "needs a log in front"
+      :needs_more_logs => "needs to back off for more logs"
       :rope_at_its_end => "the rope is at its end"
       :running => "it's running"
       else => "all done"
