@@ -147,6 +147,10 @@ fn sit_down_in(plan: List<Text>) -> Sitting {
 // Says yes to the warning, and waits for the sledge to stop.
 fn Sitting.let_go(edit self) -> Text {
   _ = @press("y")
+  @watch()
+}
+
+fn Sitting.watch(edit self) -> Text {
   for _ in 0..9 {
     @session.advance(run_beat)
     _ = @press("")
@@ -200,4 +204,12 @@ test "the founder doesn't ask for a log when one wouldn't be enough" {
   expect screen.contains("2 min") and screen.contains("short of rollers")
   expect not screen.contains("Lay a log") and not screen.contains("needs a log")
   expect screen.contains("Back off, and take on more.") and screen.contains("for more logs")
+}
+
+test "a key that's pressed during a run doesn't leave the screen saying that it's running" {
+  var watching = sit_down_in(["@.....", ".B>>.."]), chasing = sit_down_in(["@.....", ".B>>.."])
+  _ = watching.press("\r")
+  expect chasing.press("\ryl").contains("It's running away!")
+  screen = chasing.watch()
+  expect not screen.contains("running") and screen == watching.let_go()
 }
