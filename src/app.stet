@@ -25,6 +25,15 @@ pub type App {
     if @visits[i].game.warning is not none { i == @selected and @page is :haul }
   }
 
+  // A refusal doesn't outlast the state of things that it was about.
+  claim every pub method {
+    if @refusal is not none {
+      @selected == old @selected and every i in 0..min(@visits.size, old @visits.size) {
+        identical(@visits[i].game.haul, (old @visits)[i].game.haul)
+      }
+    }
+  }
+
 // What a key may do to one village's game. Only y accepts a warning, and only while the help isn't
 // hiding it. With no warning, no key sets the sledge running. Nor does any leave it newly unheld,
 // except that undo can go back to when it was aground and unheld.
