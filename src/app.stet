@@ -106,6 +106,7 @@ pub fn App.run(edit self) {
     terms.is_running(before.haul) or identical(@visits[i].game, before)
   }
 
+  @refusal = none
   @visits[@selected].game.run()
   @note_best()
 }
