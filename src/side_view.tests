@@ -22,3 +22,9 @@ test "it shows the slope, and the rope and wedge that hold the sledge" {
   expect picture(haul)[log_row].ends_with("◢█")
   expect picture(haul)[ground_row] == "▔▔▔▔▔▔▔▔▔▔▔▔> > > > > > > > > > > >"
 }
+
+test "two walls that touch at a corner are drawn as a wall, and hide the log beyond them" {
+  var haul = haul_on(["...@..", ".B.o#.", "...#o.", "......"])
+  play(edit haul, "SxN>")
+  expect picture(haul)[log_row] == "      (o)   (o)   (o)(o)▒▒▒▒▒▒"
+}
