@@ -28,3 +28,25 @@ test "two walls that touch at a corner are drawn as a wall, and hide the log bey
   play(edit haul, "SxN>")
   expect picture(haul)[log_row] == "      (o)   (o)   (o)(o)▒▒▒▒▒▒"
 }
+
+fn lane_or_house() -> Str { each(".", "#") }
+
+test "the first wall that's drawn ahead is where the founder's heaves would stop" {
+  var haul = haul_on([
+    "...@..",
+    ".B.o{lane_or_house()}{lane_or_house()}",
+    "...{lane_or_house()}{lane_or_house()}{lane_or_house()}",
+    "....{lane_or_house()}{lane_or_house()}",
+  ])
+
+  play(edit haul, each(">", "SxN>"))
+  drawn = picture(haul)[log_row].char_list()
+  for ahead in 0..cells_ahead {
+    if drawn.get((length + 1 + ahead) * cell_columns) == '▒' {
+      expect play(edit haul, ">") fails :blocked(:wall)
+      return
+    }
+
+    play(edit haul, ">")
+  }
+}
