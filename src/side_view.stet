@@ -43,22 +43,23 @@ pub fn draw(edit frame: Frame, haul: Haul) {
   first = sledge.track.size - length - 1
   for place in 0..=length {
     if sledge.track.get(first + place) is some(stretch) {
-      draw_cell(edit frame, haul, place, stretch)
+      draw_cell(edit frame, haul, place, stretch, is_wall: false)
     }
   }
 
   var cell = sledge.nose().cell, heading = sledge.nose().heading
   course = haul.course()
   for ahead in 0..cells_ahead {
+    is_wall = haul.village.bars(cell, cell.step(heading))
     cell = cell.step(heading)
     if course.get(ahead) is some(stretch) { heading = stretch.heading }
-    draw_cell(edit frame, haul, length + 1 + ahead, Stretch { cell, heading })
+    draw_cell(edit frame, haul, length + 1 + ahead, Stretch { cell, heading }, is_wall)
   }
 
   draw_ropes(edit frame, haul)
 }
 
-fn draw_cell(edit frame: Frame, haul: Haul, place: Int, stretch: Stretch) {
+fn draw_cell(edit frame: Frame, haul: Haul, place: Int, stretch: Stretch, is_wall: Bool) {
   column = place * cell_columns
   ground = haul.village.ground(stretch.cell)
   (text, color) = match pull_along(ground, stretch.heading) {
@@ -72,7 +73,7 @@ fn draw_cell(edit frame: Frame, haul: Haul, place: Int, stretch: Stretch) {
 
   frame.put(column, ground_row, text, Style { color: :numbered(u8(color)) })
   is_behind = place == 0
-  if ground.is_solid {
+  if is_wall {
     for row in 1..=log_row {
       frame.put(column, row, "▒▒▒▒▒▒", Style { color: :numbered(131) })
     }
