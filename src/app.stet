@@ -106,6 +106,10 @@ pub fn App.run(edit self) {
     terms.is_running(before.haul) or identical(@visits[i].game, before)
   }
 
+  // **It runs downhill unless held.** Each beat reaches the sledge of the village that's chosen.
+  spec chosen = (old @visits)[old @selected].game.haul
+  claim if terms.is_running(chosen) { terms.has_run(chosen, @visits[old @selected].game.haul) }
+
   @refusal = none
   @visits[@selected].game.run()
   @note_best()

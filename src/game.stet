@@ -59,7 +59,11 @@ pub fn Game.decline(edit self) {
 }
 
 pub fn Game.run(edit self) {
-  claim if not terms.is_running(old @haul) { identical(self, old self) }
+  claim if terms.is_running(old @haul) {
+    terms.has_run(old @haul, @haul)
+  } else {
+    identical(self, old self)
+  }
 
   @haul.run()
 }

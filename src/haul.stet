@@ -373,6 +373,7 @@ fn Haul.walk(edit self, heading: Side) -> Int {
 // The founder raises a grounded sledge just enough for the player to push a log under it.
 fn Haul.jack_up(edit self) -> Int {
   require @is_carrying
+  proved require not terms.has_enough_rollers(self)
 
   @sledge.add_roller()
   @is_carrying = false

@@ -111,7 +111,7 @@ pub fn Sledge.retreat(edit self, meets_log: Bool) -> Stretch? {
 
 // Puts a roller in the free slot that's nearest the nose, where it will last longest.
 pub fn Sledge.add_roller(edit self) {
-  require @roller_count() < slots
+  proved require @roller_count() < slots
 
   claim terms.is_jacked_up(old self, self)
 

@@ -291,6 +291,16 @@ pub spec fn is_running(haul: Haul) -> Bool {
   is_loose(haul) and has_enough_rollers(haul) and not is_over(haul)
 }
 
+// The sledge has gone one cell the way that the slope pulled, or has cracked the bell on a cart.
+pub spec fn has_run(before: Haul, after: Haul) -> Bool {
+  downhill(before) is some(way)
+    and if meets_cart(before, way) {
+      after.is_cracked
+    } else {
+      has_rolled(before.sledge, way, after.sledge)
+    }
+}
+
 // Whether it would have run on this way, but for a wall.
 pub spec fn hits_wall(haul: Haul, way: Way) -> Bool {
   downhill(haul) == way
