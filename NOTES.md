@@ -1,12 +1,9 @@
 # Notes
 
 ## Open questions
-- **Is a wedge or rope on level ground a "last restraint"?** Decided no: it holds nothing back, so it comes away without a warning.
-- **Who decides when the founder levers?** Decided that the player calls each heave, and that the village waits between keys.
-- **How many rollers are "enough"?** Decided two in a lane, and more on soft ground.
-- **May the sledge squeeze between a cart and a wall, or two carts, that touch at a corner?** Decided no, since the player can't. A heave is refused until the cart has gone, and a runaway cracks the bell, even if the nose is already through. Carters could hold back from such a gap instead.
-- **Going back round a bend, which way is "end on"?** Decided that it's along the tail, though the step back may be half a corner off that line. So the sledge can back over a log that points straight along that step, and be stopped by one at a slant to it. It could go by the step instead.
-- **Should undo warn when it takes away the last hold of a sledge that's aground?** Decided no, since the sledge can't move, and jacking it up does warn. It could ask for a y instead.
+- **When has an errand's warning been "shown"?** Decided that it's once the warning has been drawn, so no key that was typed ahead answers it. It could also have to stay up long enough to be read.
+- **What if the nearest cell by a tree is one where r would take another tree?** Decided that the errand goes to the nearest cell where r takes the chosen one. No village with a rope has two trees that close.
+- **Does the action that's warned about count toward an errand's 300 minutes?** Decided no, since the errand ends before it.
 
 ## Rules that must always hold
 1. For every two cells that the sledge advances, the rollers beneath it advance exactly one.
@@ -16,8 +13,18 @@
 5. No log, wedge or rope is ever lost or made.
 6. The sledge, the carts and I never pass through a wall or each other. Houses, the church, hedges, water and trees are all walls, and so are two of them that touch at a corner.
 7. Every village can be finished within its par.
+8. No village has slopes that face each other.
+9. An errand leaves the haul exactly as some sequence of ordinary actions would, minutes included, and never moves the sledge.
+10. No errand releases the last restraint unwarned, and no key answers an errand's warning before it's been shown.
+11. A refused errand changes nothing, and how fast I type never changes what an errand does.
 
 ## Other rules
+- The player calls each heave, and the village waits between keys.
+- Enough rollers means two in a lane, and more on soft ground.
+- A wedge or a rope on level ground is no restraint, so it comes away without a warning.
+- The sledge can't squeeze between a cart and a wall, or two carts, that touch at a corner. A heave is refused until the cart has gone, and a runaway cracks the bell, even if the nose is already through.
+- Going back round a bend, "end on" is along the tail, though the step back may be half a corner off that line.
+- Undo doesn't warn when it takes the last hold from a sledge that's aground. Jacking it up does.
 - A step takes a minute, or two into mud. A heave takes two, jacking up fifteen, and anything else one. A refused action and a runaway take none.
 - A log that's jacked under the sledge goes in the free place that's nearest the nose.
 - The founder refuses a heave that would leave too few rollers, so only a runaway can ground the sledge. He asks for a log if one would be enough, and otherwise says to back off and take on more.
@@ -35,3 +42,13 @@
 - Each village keeps its haul and its best time until the program ends. Undo gives the minutes back. It never sets the sledge running.
 - A runaway goes on behind the help and the menu, but waits while another village is chosen.
 - In a window under 80 by 24 the game stands still, since a warning could be out of sight.
+
+### Errands
+- f lifts the nearest spare log, unless one is being carried, and lays it on the first dot without a log. If the sledge is aground, it jacks that one log under it instead, from the nearest cell beside it.
+- A log is spare unless it's on the dots or holds the sledge. It holds if it lies end on just downhill, even when a rope holds too.
+- c goes to the cell just downhill of the sledge, and pulls the wedge that's there. Otherwise it sets one, first pulling the nearest if none is spare, and lifting any log in the way. That log stays in the player's hands.
+- t numbers the trees within a rope's reach of the bell, in reading order, from 1 to 9. No village has more in reach at once. A tree's digit goes to the nearest of its eight neighbors, to tie or untie. Any other key only cancels, even ? or q.
+- Nearest means fewest minutes' walk, mud included, ignoring carts. Ties go to the northmost, then the westmost. Between equally quick steps the order is north, east, south, west, and if a cart is in that cell the player waits a minute. All of it is chosen afresh before each action.
+- An errand that can't be finished is refused whole, with the first reason that it meets: no spare log, bare dot, pull, wedge, rope, tree in reach or way there, hands too full to lift a log, or over 300 minutes needed. None starts during a run, or once the haul is over.
+- An errand ends just before an action that needs a warning. y does that action alone, and n leaves the player there. One u takes back a whole errand, and a y is undone separately.
+- The walk is shown step by step, within three seconds. A key finishes it at once, and then acts as usual.
