@@ -1,5 +1,6 @@
 // Which page is showing, and what each key does there.
 import extra/tui { Key }
+import ./errand { Errand }
 import ./game { Game }
 import ./haul { Action, Refusal }
 import ./terms
@@ -146,6 +147,7 @@ fn App.press_in_haul(edit self, key: Key) {
   }
 
   match key {
+    :char('f') => @send_on(:fetch)
     :char('u') | :backspace => game.undo()
     :char('R') => game.start_over()
     :char('q') | :escape => @page = :menu
@@ -157,6 +159,12 @@ fn App.press_in_haul(edit self, key: Key) {
       game.request(action) catch reason { @refusal = reason }
     }
   }
+}
+
+fn App.send_on(edit self, errand: Errand) {
+  proved require @page is :haul
+
+  @visits[@selected].game.send_on(errand) catch reason { @refusal = reason }
 }
 
 fn App.note_best(edit self) {

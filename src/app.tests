@@ -1,4 +1,6 @@
-import ./scenes { haul_on, play }
+import ./game { Forecast, forecast }
+import ./grid { Cell }
+import ./scenes { at, haul_on, play }
 
 // Every action can be done here, and each has its own result.
 const plan: List<Text> = ["T....", ".@o..", ".....", ".B..."]
@@ -32,4 +34,78 @@ test "each key does what README.md says" {
   for key in keys { app.press(key) }
   play(edit haul, letters)
   expect app.game().haul == haul and app.refusal is none and app.page is :haul
+}
+
+// Starts a village afresh, and types these keys there.
+fn app_after(name: Str, keys: Str) -> App {
+  var app = App.of(villages.all.filter(village => village.name == name))
+  app.type_keys("E{keys}")
+  app
+}
+
+// E stands for Enter.
+fn App.type_keys(edit self, keys: Str) {
+  for key in keys.chars {
+    @press(if key == 'E' { :enter } else { :char(key) })
+  }
+}
+
+fn App.time_and_place(self) -> (Int, Cell) { (@game().haul.minutes, @game().haul.player) }
+
+fn App.has_log(self, x: Int, y: Int) -> Bool { @game().haul.log_at(at(x, y)) is not none }
+
+fn App.foreseen(self) -> Forecast? { forecast(try @game().warning) }
+
+test "f fetches until no log is spare, and each u takes back a whole errand" {
+  var app = app_after("Foundry Green", "f")
+  expect app.time_and_place() == (8, at(8, 9)) and app.has_log(8, 9)
+  app.type_keys("f")
+  expect app.time_and_place() == (21, at(9, 9)) and app.has_log(9, 9)
+  before = copy app.game()
+  app.type_keys("f")
+  expect app.refusal == :no_spare_log and app.game() == before
+  app.type_keys("u")
+  expect app.time_and_place() == (8, at(8, 9))
+  app.type_keys("u")
+  expect app.time_and_place() == (0, at(9, 8))
+}
+
+test "errands bring the bell home, with no warning" {
+  (name, keys, minutes) = each(
+    ("Foundry Green", "EEEfEEfEEEEfzEEfEEfxEEEEfEEfEE", 137),
+    ("Marsh End", "EEEfEEfEEEfEfEfEfEEEEEfEfEEEEEfEfEE", 217),
+  )
+
+  var app = app_after(name, "")
+  for key in keys.chars {
+    app.type_keys("{key}")
+    expect app.game().warning is none
+  }
+
+  expect app.game().haul.is_home() and app.visits[0].best == minutes
+}
+
+test "f lays a log where a cart has knocked one away, and waits for a cart" {
+  var app = app_after("Market Cross", "EEEf")
+  expect app.time_and_place() == (17, at(10, 4)) and app.has_log(10, 4)
+  app.type_keys("f")
+  expect app.time_and_place() == (33, at(10, 4)) and app.has_log(10, 4) and app.has_log(11, 4)
+
+  // It waits once on the way out, and once on the way back.
+  waits = errand.plan(app.game().haul, :fetch).steps.filter(step => step.action is :wait)
+  expect Set.of(waits.map(step => step.before.player)).keys() == [at(10, 4), at(9, 3)]
+  app.type_keys("f")
+  expect app.time_and_place() == (65, at(12, 5)) and app.has_log(12, 5)
+}
+
+test "f stops short of jacking up an unheld sledge, and n leaves the player there" {
+  var app = app_after("High Tor", "EEEy")
+  while app.game().haul.is_running() { app.run() }
+  app.type_keys("f")
+  warned = copy app.game().haul
+  expect app.time_and_place() == (13, at(8, 2)) and warned.is_carrying
+  expect app.foreseen() == Forecast { cells: 2, stop: :grounded }
+  app.type_keys("n")
+  expect app.game().warning is none and app.game().haul == warned
+  expect warned.sledge.roller_count() == 1
 }

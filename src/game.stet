@@ -1,5 +1,6 @@
 // Stands between the player and a haul. It warns before the last restraint is released, and can
 // take actions back.
+import ./errand { Errand, plan }
 import ./haul { Action, Haul }
 import ./terms
 import ./village { Village }
@@ -8,7 +9,7 @@ pub type Game {
   pub readonly haul: Haul,
   // What the haul will become if the player answers yes to the warning.
   pub readonly warning: Haul? = none,
-  // The haul before each action that was done.
+  // The haul before each action or errand that was done.
   past: List<Haul> = [],
 }
   // Nothing moves while a warning waits, and undo never sets the sledge running.
@@ -39,11 +40,18 @@ pub fn Game.request(edit self, action: Action) {
 
   @warning = none
   after = @haul.after(action)
-  if after.is_running() or after.is_loose() and not @haul.is_loose() {
+  if after.is_released_since(@haul) {
     @warning = after
   } else {
     @past.push(replace(edit @haul, after))
   }
+}
+
+// Does the whole errand at once, or all that comes before an action that needs a warning.
+pub fn Game.send_on(edit self, errand: Errand) {
+  trip = plan(@haul, errand)
+  if not trip.steps.is_empty() { @past.push(replace(edit @haul, trip.end)) }
+  @warning = trip.warning
 }
 
 pub fn Game.confirm(edit self) {
@@ -68,7 +76,7 @@ pub fn Game.run(edit self) {
   @haul.run()
 }
 
-// Takes back the last action, along with any run that followed it.
+// Takes back the last action or errand, along with any run that followed it.
 pub fn Game.undo(edit self) {
   claim identical(@haul, (old @past).last() else old @haul) and @warning is none
 

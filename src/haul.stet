@@ -21,7 +21,7 @@ pub table Turn | eighths: Int {
 // What can stand in the sledge's way.
 pub type Obstacle = wall | wedge | log_end_on | cart
 
-// Why an action can't be done. A refused action changes nothing and takes no time.
+// Why an action or an errand can't be done. One that's refused changes nothing and takes no time.
 pub type Refusal =
   | no_way_through
   | no_log_here
@@ -37,6 +37,10 @@ pub type Refusal =
   | needs_more_logs  // Not even then.
   | running
   | over
+  | no_spare_log
+  | no_bare_dot
+  | no_way_there
+  | too_long
 
 pub type Haul {
   pub readonly village: Frozen<Village>,
@@ -152,7 +156,7 @@ pub fn Haul.log_at(self, cell: Cell) -> Log? { @logs[try @find_log(cell)] }
 // A cell has room for one log or one wedge.
 fn Haul.is_littered(self, cell: Cell) -> Bool { @find_log(cell) is not none or @wedges.has(cell) }
 
-fn Haul.has_cart(self, cell: Cell) -> Bool { @carts.any(cart => cart.cell == cell) }
+pub fn Haul.has_cart(self, cell: Cell) -> Bool { @carts.any(cart => cart.cell == cell) }
 
 fn Haul.is_filled(self, cell: Cell) -> Bool { @village.ground(cell).is_solid or @has_cart(cell) }
 
@@ -247,6 +251,17 @@ pub fn Haul.is_running(self) -> Bool {
   @is_loose() and @has_enough_rollers() and not @is_over()
 }
 
+// Whether the action that led here from `before` needs a warning.
+pub fn Haul.is_released_since(self, before: Haul) -> Bool {
+  @is_running() or @is_loose() and not before.is_loose()
+}
+
+// Fails if the player can do nothing at all just now.
+pub fn Haul.check_in_play(self) {
+  if @is_over() { fail Refusal.over }
+  if @is_running() { fail Refusal.running }
+}
+
 // Lets a running sledge go one cell. That's too quick for the player, the carts or the clock.
 pub fn Haul.run(edit self) {
   // **It runs downhill unless held.** Otherwise nothing changes.
@@ -335,8 +350,7 @@ pub fn Haul.act(edit self, action: Action) {
     else => @player == old @player
   }
 
-  if @is_over() { fail Refusal.over }
-  if @is_running() { fail Refusal.running }
+  @check_in_play()
   minutes = match action {
     :walk(heading) => @walk(heading)
     :lift_or_lay => @lift_or_lay()

@@ -55,6 +55,10 @@ pub table refusal(reason: Refusal) -> Str {
   :needs_more_logs      => "It would run short of rollers even with a log. Back off, and take on more."
   :running              => "It's running away!"
   :over                 => "This haul is over."
+  :no_spare_log         => "No log is spare. Those on the dots or holding the sledge stay put."
+  :no_bare_dot          => "There's no bare dot to lay a log on."
+  :no_way_there         => "There's no way for you to get there."
+  :too_long             => "That errand would take over 300 minutes."
 }
 
 table stop_words(stop: Stop) -> Str {
