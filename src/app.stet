@@ -148,6 +148,7 @@ fn App.press_in_haul(edit self, key: Key) {
 
   match key {
     :char('f') => @send_on(:fetch)
+    :char('c') => @send_on(:chock)
     :char('u') | :backspace => game.undo()
     :char('R') => game.start_over()
     :char('q') | :escape => @page = :menu

@@ -98,9 +98,14 @@ test "f lays a log where a cart has knocked one away, and waits for a cart" {
   expect app.time_and_place() == (65, at(12, 5)) and app.has_log(12, 5)
 }
 
-test "f stops short of jacking up an unheld sledge, and n leaves the player there" {
+fn aground_in_high_tor() -> App {
   var app = app_after("High Tor", "EEEy")
   while app.game().haul.is_running() { app.run() }
+  app
+}
+
+test "f stops short of jacking up an unheld sledge, and n leaves the player there" {
+  var app = aground_in_high_tor()
   app.type_keys("f")
   warned = copy app.game().haul
   expect app.time_and_place() == (13, at(8, 2)) and warned.is_carrying
@@ -108,4 +113,16 @@ test "f stops short of jacking up an unheld sledge, and n leaves the player ther
   app.type_keys("n")
   expect app.game().warning is none and app.game().haul == warned
   expect warned.sledge.roller_count() == 1
+}
+
+test "once c has set a wedge, f jacks the sledge up with no warning" {
+  var app = aground_in_high_tor()
+  app.type_keys("c")
+  expect app.game().haul.minutes == 13 and app.game().haul.wedges == [at(11, 3)]
+  app.type_keys("f")
+  expect app.time_and_place() == (35, at(7, 3)) and app.game().warning is none
+  expect app.game().haul.sledge.roller_count() == 2
+  before = copy app.game()
+  app.type_keys("f")
+  expect app.refusal == :no_bare_dot and app.game() == before
 }

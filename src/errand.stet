@@ -6,7 +6,7 @@ import ./sledge { length }
 
 const max_minutes = 300
 
-pub type Errand = fetch
+pub type Errand = fetch | chock
 
 // One of an errand's actions, and the haul just before it.
 pub data Step { before: Haul, action: Action }
@@ -49,6 +49,7 @@ fn next_task(haul: Haul, errand: Errand) -> Task {
     :fetch if not haul.is_carrying => lift_spare_log(haul)
     :fetch if haul.has_enough_rollers() => lay_on_bare_dot(haul)
     :fetch => jack_up(haul)
+    :chock => chock(haul)
   }
 }
 
@@ -78,4 +79,20 @@ fn jack_up(haul: Haul) -> Task {
   inward = route.sides.first_where(side => haul.sledge.covers(cell.step(side)))
     else panic("the cell is beside the sledge")
   Task { cell, action: :walk(inward), is_last: true }
+}
+
+fn chock(haul: Haul) -> Task {
+  way = haul.downhill() else fail Refusal.no_pull
+  below = haul.sledge.next_cell(way) else fail Refusal.no_way_there
+  if not haul.wedges.has(below) and haul.spare_wedges() == 0 {
+    if haul.wedges.is_empty() { fail Refusal.no_wedge_left }
+    return Task { cell: nearest(haul, haul.wedges), action: :wedge }
+  }
+
+  cell = nearest(haul, [below])
+  if haul.log_at(cell) is none { return Task { cell, action: :wedge, is_last: true } }
+
+  // Until the player gets there, a cart may still knock the log away.
+  if haul.is_carrying and haul.player == cell { fail Refusal.hands_full }
+  Task { cell, action: :lift_or_lay }
 }

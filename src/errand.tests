@@ -1,4 +1,5 @@
 import ./scenes { actions, at, haul_on, play, run_out }
+import ./village { Village }
 
 // The haul after these actions, and any run that they start.
 fn haul_after(rows: List<Text>, letters: Str) -> Haul {
@@ -43,6 +44,49 @@ test "fetching is refused with no bare dot, or no way to a log or to the first b
   expect plan(haul_on([each("@#o..", "@o#.."), ".B..."]), :fetch) fails :no_way_there
 }
 
+test "chocking sets a wedge on the downhill side, and pulls one that's there" {
+  expect plan(haul_after(["...@T", ".B<<."], "r>"), :chock).does("WWWSw")
+
+  set = plan(haul_after(["T@....", ".B>>>."], "r>"), :chock)
+  expect set.does("EEESw") and set.end.wedges == [at(4, 1)]
+  pulled = plan(set.end, :chock)
+  expect pulled.does("w") and pulled.end.wedges.is_empty()
+}
+
+test "chocking pulls the nearest wedge only if none is spare, and lifts a log in the way" {
+  expect plan(haul_after(["T@....", ".B>>o."], "r>wE"), :chock).does("EESow")
+  trip = plan(haul_after(["T@....", ".B>>o."], "r>wEEEEwW"), :chock)
+  expect trip.does("EwSWow") and trip.end.wedges == [at(1, 0), at(4, 1)] and trip.end.is_carrying
+}
+
+test "chocking stops short of taking away the wedge or the log that's the last restraint" {
+  (row, letters, last): (Text, Str, Action) =
+    each((".B>>>.", "SwN>", :wedge), (".B>>o.", "SxxN>", :lift_or_lay))
+
+  trip = plan(haul_after(["....@.", row], letters), :chock)
+  expect trip.does("S") and trip.warning == trip.end.after(last)
+}
+
+test "chocking is refused with no pull, no wedge, no way there or full hands" {
+  expect plan(haul_on(["@...", ".B.."]), :chock) fails :no_pull
+  expect plan(haul_after(["T@...", ".B>>#"], "r>"), :chock) fails :no_way_there
+  expect plan(haul_after(["T@o...", ".B>>o."], "r>Eo"), :chock) fails :hands_full
+
+  var wedgeless = Haul.new(Village { name: "Test", ropes: 1, plan: ["T@...", ".B>>."] })
+  play(edit wedgeless, "r>")
+  expect plan(wedgeless, :chock) fails :no_wedge_left
+}
+
+test "full hands don't matter if a cart knocks the log away first" {
+  // The road is long enough to lay one log on it and lift another before the cart comes.
+  var rows: List<Text> = ["T@.o=.o", ".B>>=.."]
+  rows.grow_by(12, "....=")
+  rows.push("....S")
+  haul = haul_after(rows, "r>EEoESoEENo")
+  expect haul.is_carrying and haul.log_at(at(4, 1)) is not none
+  expect plan(haul, :chock).end.wedges == [at(4, 1)]
+}
+
 test "an errand may take 300 minutes, and no more" {
   // Lifting and laying take a minute each, and the dot is a step south of the lane.
   lane = ".".repeat(147)
@@ -55,7 +99,7 @@ test "waiting for a cart that can't leave takes too long" {
 }
 
 test "no errand starts during a run, or once the haul is over" {
-  errand: Errand = :fetch
+  errand: Errand = each(:fetch, :chock)
   expect plan(haul_on(["T@o...", ".B>>.."]).after(:heave(:forward)), errand) fails :running
   expect plan(haul_after(["T@o...", each(".B>>>#", ".BX...")], ">"), errand) fails :over
 }

@@ -39,7 +39,9 @@ pub type Refusal =
   | over
   | no_spare_log
   | no_bare_dot
+  | no_pull
   | no_way_there
+  | hands_full
   | too_long
 
 pub type Haul {
