@@ -1,7 +1,8 @@
 // Which page is showing, and what each key does there.
 import extra/tui { Key }
-import ./errand { Errand }
+import ./errand { Errand, numbered_trees }
 import ./game { Game }
+import ./grid { Cell }
 import ./haul { Action, Refusal }
 import ./terms
 import ./village { Village }
@@ -17,6 +18,8 @@ pub type App {
   pub readonly selected: Size = 0,
   pub readonly page: Page = :menu,
   pub readonly shows_help: Bool = false,
+  // The trees that t has numbered. There are none unless it was the last key.
+  pub readonly trees: List<Cell> = [],
   // Why the last key did nothing.
   pub readonly refusal: Refusal? = none,
   pub readonly has_quit: Bool = false,
@@ -88,6 +91,8 @@ pub fn App.press(edit self, key: Key) {
   @refusal = none
   if @shows_help {
     @shows_help = false
+  } else if not @trees.is_empty() {
+    @choose_tree(key)
   } else if key is :char('?') {
     @shows_help = true
   } else if @page is :menu {
@@ -149,6 +154,7 @@ fn App.press_in_haul(edit self, key: Key) {
   match key {
     :char('f') => @send_on(:fetch)
     :char('c') => @send_on(:chock)
+    :char('t') => @number_trees()
     :char('u') | :backspace => game.undo()
     :char('R') => game.start_over()
     :char('q') | :escape => @page = :menu
@@ -160,6 +166,21 @@ fn App.press_in_haul(edit self, key: Key) {
       game.request(action) catch reason { @refusal = reason }
     }
   }
+}
+
+fn App.number_trees(edit self) {
+  @trees = numbered_trees(@game().haul) catch reason {
+    @refusal = reason
+    return
+  }
+}
+
+// Any key but a tree's digit only cancels.
+fn App.choose_tree(edit self, key: Key) {
+  trees = replace(edit @trees, [])
+  :char(digit) = key else return
+  number = digit.to_digit(10) else return
+  if trees.get(Int(number) - 1) is some(tree) { @send_on(:rope(tree)) }
 }
 
 fn App.send_on(edit self, errand: Errand) {

@@ -1,5 +1,4 @@
 import ./game { Forecast, forecast }
-import ./grid { Cell }
 import ./scenes { at, haul_on, play }
 
 // Every action can be done here, and each has its own result.
@@ -73,6 +72,7 @@ test "f fetches until no log is spare, and each u takes back a whole errand" {
 test "errands bring the bell home, with no warning" {
   (name, keys, minutes) = each(
     ("Foundry Green", "EEEfEEfEEEEfzEEfEEfxEEEEfEEfEE", 137),
+    ("Church Hill", "EEEt2fEEfEEEEct1t2cfEEfEEEEct3t2cfEEfEEEEfEEfE", 215),
     ("Marsh End", "EEEfEEfEEEfEfEfEfEEEEEfEfEEEEEfEfEE", 217),
   )
 
@@ -125,4 +125,23 @@ test "once c has set a wedge, f jacks the sledge up with no warning" {
   before = copy app.game()
   app.type_keys("f")
   expect app.refusal == :no_bare_dot and app.game() == before
+}
+
+test "in Foundry Green there's no pull to chock against, and no rope to tie" {
+  (keys, reason): (Str, Refusal) = each(("c", :no_pull), ("t1", :no_rope_left))
+  app = app_after("Foundry Green", keys)
+  expect app.refusal == reason and app.game() == app_after("Foundry Green", "").game()
+}
+
+test "a tree's digit sends the player to tie the rope there" {
+  var app = app_after("Church Hill", "EEEt")
+  expect app.trees == [at(8, 2), at(15, 5), at(8, 13)]
+  app.type_keys("2")
+  expect app.time_and_place() == (14, at(14, 6)) and app.game().haul.ropes == [at(15, 5)]
+  expect app.trees.is_empty()
+}
+
+test "after t, any other key only cancels" {
+  key = each("04Eftchu?qR ".char_list())
+  expect app_after("Church Hill", "EEEt{key}") == app_after("Church Hill", "EEE")
 }

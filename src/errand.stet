@@ -6,7 +6,7 @@ import ./sledge { length }
 
 const max_minutes = 300
 
-pub type Errand = fetch | chock
+pub type Errand = fetch | chock | rope(tree: Cell)
 
 // One of an errand's actions, and the haul just before it.
 pub data Step { before: Haul, action: Action }
@@ -35,6 +35,14 @@ pub fn plan(start: Haul, errand: Errand) -> Trip {
   }
 }
 
+// The trees to choose from, which are numbered from 1 for as long as there are digits.
+pub fn numbered_trees(haul: Haul) -> List<Cell> {
+  haul.check_in_play()
+  trees = haul.trees_in_reach()
+  if trees.is_empty() { fail Refusal.no_tree_in_reach }
+  trees.first_items(9)
+}
+
 fn step_toward(haul: Haul, goal: Cell) -> Action {
   side = route.first_step(haul, goal)
   if haul.has_cart(haul.player.step(side)) { :wait } else { :walk(side) }
@@ -50,6 +58,7 @@ fn next_task(haul: Haul, errand: Errand) -> Task {
     :fetch if haul.has_enough_rollers() => lay_on_bare_dot(haul)
     :fetch => jack_up(haul)
     :chock => chock(haul)
+    :rope(tree) => tie_or_untie(haul, tree)
   }
 }
 
@@ -95,4 +104,10 @@ fn chock(haul: Haul) -> Task {
   // Until the player gets there, a cart may still knock the log away.
   if haul.is_carrying and haul.player == cell { fail Refusal.hands_full }
   Task { cell, action: :lift_or_lay }
+}
+
+fn tie_or_untie(haul: Haul, tree: Cell) -> Task {
+  // From a cell between two trees, the action could take the other one.
+  cells = tree.around().filter(cell => haul.tree_at_hand(cell) == tree)
+  Task { cell: nearest(haul, cells), action: :rope, is_last: true }
 }

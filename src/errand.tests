@@ -87,6 +87,31 @@ test "full hands don't matter if a cart knocks the log away first" {
   expect plan(haul, :chock).end.wedges == [at(4, 1)]
 }
 
+test "the trees within a rope's reach are numbered in reading order" {
+  trees = numbered_trees(haul_on(["@..T.T..T", ".B......TT", "T........"]))
+  expect trees == [at(3, 0), at(5, 0), at(8, 1), at(0, 2)]
+  expect numbered_trees(haul_on(["@.......T", ".B."])) fails :no_tree_in_reach
+}
+
+test "a rope is tied from a tree's corner, and untied unless it's the last restraint" {
+  errand = Errand.rope(at(4, 1))
+  tied = plan(haul_on(["@....", ".B<.T"]), errand)
+  expect tied.does("EEEr") and tied.end.ropes == [at(4, 1)]
+  expect plan(tied.end, errand).end.ropes.is_empty()
+  warned = plan(tied.end.after(:heave(:forward)), errand)
+  expect warned.does("") and warned.warning == warned.end.after(:rope)
+}
+
+test "between two trees, it's the chosen one that's tied or untied" {
+  tied = plan(haul_on([".....", ".T@T.", ".....", ".B..."]), :rope(at(1, 1)))
+  expect tied.does("Sr") and tied.end.ropes == [at(1, 1)]
+  expect plan(tied.end, :rope(at(3, 1))) fails :no_rope_left
+}
+
+test "tying is refused with no way to the tree" {
+  expect plan(haul_on(["@#..T", ".B..."]), :rope(at(4, 0))) fails :no_way_there
+}
+
 test "an errand may take 300 minutes, and no more" {
   // Lifting and laying take a minute each, and the dot is a step south of the lane.
   lane = ".".repeat(147)
@@ -99,7 +124,12 @@ test "waiting for a cart that can't leave takes too long" {
 }
 
 test "no errand starts during a run, or once the haul is over" {
-  errand: Errand = each(:fetch, :chock)
-  expect plan(haul_on(["T@o...", ".B>>.."]).after(:heave(:forward)), errand) fails :running
-  expect plan(haul_after(["T@o...", each(".B>>>#", ".BX...")], ">"), errand) fails :over
+  errand: Errand = each(:fetch, :chock, :rope(at(0, 0)))
+  running = haul_on(["T@o...", ".B>>.."]).after(:heave(:forward))
+  expect plan(running, errand) fails :running
+  expect numbered_trees(running) fails :running
+
+  over = haul_after(["T@o...", each(".B>>>#", ".BX...")], ">")
+  expect plan(over, errand) fails :over
+  expect numbered_trees(over) fails :over
 }

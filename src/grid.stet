@@ -24,6 +24,8 @@ pub fn Cell.step(self, heading: Heading) -> Cell {
   Cell { x: @x + heading.dx, y: @y + heading.dy }
 }
 
+pub fn Cell.around(self) -> List<Cell> { Heading.all.map(heading => @step(heading)) }
+
 // The two cells that a diagonal step from here goes between. For a straight step, they're just its
 // two ends.
 pub fn Cell.flanks(self, to: Cell) -> (Cell, Cell) {

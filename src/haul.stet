@@ -40,6 +40,7 @@ pub type Refusal =
   | no_spare_log
   | no_bare_dot
   | no_pull
+  | no_tree_in_reach
   | no_way_there
   | hands_full
   | too_long
@@ -436,17 +437,28 @@ fn Haul.tie_or_untie(edit self) -> Int {
     }
   }
 
-  around = Heading.all.map(heading => @player.step(heading))
-  if @ropes.find_where(tree => around.has(tree)) is some(index) {
+  tree = @tree_at_hand(@player) else fail Refusal.no_tree_here
+  if @ropes.find(tree) is some(index) {
     _ = @ropes.remove(index)
   } else {
-    tree = around.first_where(cell => @village.ground(cell) is :tree) else fail Refusal.no_tree_here
     if @spare_ropes() == 0 { fail Refusal.no_rope_left }
     if not rope_reaches(tree, @sledge.bell().cell) { fail Refusal.tree_too_far }
     @ropes.push(tree)
   }
 
   1
+}
+
+// The tree that a player on this cell would tie or untie. One that's tied comes first.
+pub fn Haul.tree_at_hand(self, cell: Cell) -> Cell? {
+  around = cell.around()
+  @ropes.first_where(tree => around.has(tree))
+    else around.first_where(other => @village.ground(other) is :tree)
+}
+
+// In reading order.
+pub fn Haul.trees_in_reach(self) -> List<Cell> {
+  @village.cells_marked('T').filter(tree => rope_reaches(tree, @sledge.bell().cell))
 }
 
 // The founder won't lever the sledge off its rollers, since it's slow work to get it back on.

@@ -71,6 +71,13 @@ pub fn draw(edit frame: Frame, haul: Haul) {
   draw_player(edit frame, haul)
 }
 
+// A digit takes a tree's first column, so the second still shows whether it's tied.
+pub fn draw_numbers(edit frame: Frame, trees: [Cell]) {
+  for index, tree in trees {
+    put(edit frame, tree, Tile { text: "{index + 1}", ink: 16, paper: 231 })
+  }
+}
+
 fn draw_rope(edit frame: Frame, haul: Haul, tree: Cell) {
   bell = haul.sledge.bell().cell
   steps = max((bell.x - tree.x).abs(), (bell.y - tree.y).abs())

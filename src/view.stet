@@ -130,7 +130,11 @@ fn haul_screen(app: App) {
     ui.label("{haul.minutes} min, par {haul.village.par}")
   })
 
-  ui.canvas(height: :fixed(village.height), (edit frame) => map_view.draw(edit frame, haul))
+  ui.canvas(height: :fixed(village.height), (edit frame) => {
+    map_view.draw(edit frame, haul)
+    map_view.draw_numbers(edit frame, app.trees)
+  })
+
   ui.row(height: :fixed(side_view.rows), gap: 2, () => {
     ui.canvas(width: :fixed(side_view.columns), (edit frame) => side_view.draw(edit frame, haul))
     ui.column(width: :fill, () => status(haul))
@@ -180,6 +184,11 @@ fn message(app: App) {
     ui.label("u take it back  R start over", style: alarm)
   } else if app.game().haul.is_home() {
     ui.label("The bell is home!  n next village  R start over", style: strong)
+  } else if not app.trees.is_empty() {
+    ui.label(
+      "Which tree? Press its digit to tie or untie there. Any other key cancels.",
+      style: strong,
+    )
   } else if app.refusal is some(reason) {
     ui.label(words.refusal(reason), style: caution)
   } else {

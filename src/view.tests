@@ -213,3 +213,14 @@ test "a key that's pressed during a run doesn't leave the screen saying that it'
   screen = chasing.watch()
   expect not screen.contains("running") and screen == watching.let_go()
 }
+
+test "t puts a digit on each tree in reach, until the next key" {
+  var sitting = sit_down()
+  before = sitting.press("jj\r\r\r\r")
+  screen = sitting.press("t")
+  for (x, y, digit) in [(8, 2, "1"), (15, 5, "2"), (8, 13, "3"), (21, 9, "♣")] {
+    expect "{screen.lines()[1 + y].char_list()[2 * x]}" == digit
+  }
+
+  expect screen.contains("Which tree?") and sitting.press("\x1b") == before
+}

@@ -84,6 +84,22 @@ test "every plan fills the map" {
   }
 }
 
+test "there are digits enough for the trees within a rope's reach of any cell" {
+  trees = all[each(0..all.size)].cells_marked('T')
+  for y in 0..height {
+    for x in 0..width {
+      expect trees.count(tree => tree.distance_squared(Cell { x, y }) <= 7 * 7) <= 9
+    }
+  }
+}
+
+test "where there's a rope, no cell is next to two trees" {
+  for village in all.filter(village => village.ropes > 0) {
+    cells = village.cells_marked('T').flat_map(tree => tree.around())
+    expect Set.of(cells).size == cells.size
+  }
+}
+
 // Between two slopes that faced each other, a runaway would rock to and fro for ever.
 test "slopes that fall different ways never touch" {
   village = all[each(0..all.size)]

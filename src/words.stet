@@ -58,6 +58,7 @@ pub table refusal(reason: Refusal) -> Str {
   :no_spare_log         => "No log is spare. Those on the dots or holding the sledge stay put."
   :no_bare_dot          => "There's no bare dot to lay a log on."
   :no_pull              => "Nothing pulls the sledge, so there's nowhere to chock it."
+  :no_tree_in_reach     => "No tree is within a rope's reach of the bell."
   :no_way_there         => "There's no way for you to get there."
   :hands_full           => "A log lies where the wedge goes, and your hands are full. Lay yours down."
   :too_long             => "That errand would take over 300 minutes."
