@@ -1,7 +1,7 @@
 # Notes
 
 ## Open questions
-- **When has an errand's warning been "shown"?** Decided that it's once the warning has been drawn, so no key that was typed ahead answers it. It could also have to stay up long enough to be read.
+- **When has an errand's warning been "shown"?** Decided that it's once the warning has been drawn, so neither the key that cuts the walk short nor any that arrive with it can answer. It could also have to stay up long enough to be read.
 - **What if the nearest cell by a tree is one where r would take another tree?** Decided that the errand goes to the nearest cell where r takes the chosen one. No village with a rope has two trees that close.
 - **Does the action that's warned about count toward an errand's 300 minutes?** Decided no, since the errand ends before it.
 
@@ -52,3 +52,4 @@
 - An errand that can't be finished is refused whole, with the first reason that it meets: no spare log, bare dot, pull, wedge, rope, tree in reach or way there, hands too full to lift a log, or over 300 minutes needed. None starts during a run, or once the haul is over.
 - An errand ends just before an action that needs a warning. y does that action alone, and n leaves the player there. One u takes back a whole errand, and a y is undone separately.
 - The walk is shown step by step, within three seconds. A key finishes it at once, and then acts as usual.
+- Esc is never joined to a quick key after it, so Alt and a letter count as Esc and then that letter. Keys with Ctrl aren't the game's, and neither finish a walk nor cancel t.

@@ -3,7 +3,8 @@ import extra/tui { Key }
 import ./errand { Errand, numbered_trees }
 import ./game { Game }
 import ./grid { Cell }
-import ./haul { Action, Refusal }
+import ./haul { Action, Haul, Refusal }
+import ./playback { Playback }
 import ./terms
 import ./village { Village }
 import ./villages
@@ -20,6 +21,10 @@ pub type App {
   pub readonly shows_help: Bool = false,
   // The trees that t has numbered. There are none unless it was the last key.
   pub readonly trees: List<Cell> = [],
+  // The errand that the player is watching.
+  pub readonly playback: Playback? = none,
+  // Whether an errand has brought a warning that hasn't been on the screen yet.
+  pub readonly is_warning_unseen: Bool = false,
   // Why the last key did nothing.
   pub readonly refusal: Refusal? = none,
   pub readonly has_quit: Bool = false,
@@ -38,9 +43,9 @@ pub type App {
     }
   }
 
-// What a key may do to one village's game. Only y accepts a warning, and only while the help isn't
-// hiding it. With no warning, no key sets the sledge running. Nor does any leave it newly unheld,
-// except that undo can go back to when it was aground and unheld.
+// What a key may do to one village's game. Only y accepts a warning, and only once it's been shown
+// and while the help isn't hiding it. With no warning, no key sets the sledge running. Nor does any
+// leave it newly unheld, except that undo can go back to when it was aground and unheld.
 spec fn heeds_warning(before: Game, is_in_sight: Bool, key: Key, after: Game) -> Bool {
   if before.warning is some(released) {
     if is_in_sight and key is :char('y') {
@@ -81,14 +86,24 @@ pub fn App.new() -> App { App.of(villages.all) }
 
 pub fn App.game(self) -> read Game { @visits[@selected].game }
 
+pub fn App.shown_haul(self) -> read Haul {
+  if @playback is some(playback) { playback.haul() } else { @game().haul }
+}
+
+pub fn App.shows_warning(self) -> Bool {
+  @game().warning is not none and @playback is none and not @shows_help
+}
+
 pub fn App.press(edit self, key: Key) {
   // **Always warned.**
   claim @visits.size == old @visits.size
+  spec is_in_sight = not old @shows_help and not old @is_warning_unseen
   claim every i in 0..@visits.size {
-    heeds_warning((old @visits)[i].game, not old @shows_help, key, @visits[i].game)
+    heeds_warning((old @visits)[i].game, is_in_sight, key, @visits[i].game)
   }
 
   @refusal = none
+  @playback = none
   if @shows_help {
     @shows_help = false
   } else if not @trees.is_empty() {
@@ -121,6 +136,14 @@ pub fn App.run(edit self) {
   @note_best()
 }
 
+pub fn App.watch(edit self, now: Duration) {
+  if edit @playback is some(playback) and not playback.advance(now) { @playback = none }
+}
+
+pub fn App.note_warning_seen(edit self) {
+  if @shows_warning() { @is_warning_unseen = false }
+}
+
 fn App.press_in_menu(edit self, key: Key) {
   proved require @page is :menu
 
@@ -146,6 +169,7 @@ fn App.press_in_haul(edit self, key: Key) {
 
   // A warning takes only its own keys, so that a key that's held down can't answer it.
   if game.warning is not none {
+    if @is_warning_unseen { return }
     if key is :char('y') { game.confirm() }
     if key is :char('n') | :char('q') | :escape { game.decline() }
     return
@@ -186,7 +210,13 @@ fn App.choose_tree(edit self, key: Key) {
 fn App.send_on(edit self, errand: Errand) {
   proved require @page is :haul
 
-  @visits[@selected].game.send_on(errand) catch reason { @refusal = reason }
+  steps = @visits[@selected].game.send_on(errand) catch reason {
+    @refusal = reason
+    return
+  }
+
+  @playback = Playback.of(steps)
+  @is_warning_unseen = @game().warning is not none
 }
 
 fn App.note_best(edit self) {

@@ -42,10 +42,13 @@ fn app_after(name: Str, keys: Str) -> App {
   app
 }
 
-// E stands for Enter.
+// E stands for Enter. The player watches each errand to its end.
 fn App.type_keys(edit self, keys: Str) {
   for key in keys.chars {
     @press(if key == 'E' { :enter } else { :char(key) })
+    @watch(0s)
+    @watch(3s)
+    @note_warning_seen()
   }
 }
 

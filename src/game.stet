@@ -1,6 +1,6 @@
 // Stands between the player and a haul. It warns before the last restraint is released, and can
 // take actions back.
-import ./errand { Errand, plan }
+import ./errand { Errand, Step, plan }
 import ./haul { Action, Haul }
 import ./terms
 import ./village { Village }
@@ -47,11 +47,13 @@ pub fn Game.request(edit self, action: Action) {
   }
 }
 
-// Does the whole errand at once, or all that comes before an action that needs a warning.
-pub fn Game.send_on(edit self, errand: Errand) {
+// Does the whole errand at once, or all that comes before an action that needs a warning. Returns
+// the steps that were taken.
+pub fn Game.send_on(edit self, errand: Errand) -> List<Step> {
   trip = plan(@haul, errand)
   if not trip.steps.is_empty() { @past.push(replace(edit @haul, trip.end)) }
   @warning = trip.warning
+  trip.steps
 }
 
 pub fn Game.confirm(edit self) {

@@ -76,7 +76,7 @@ test "undo at the start does nothing" {
 test "an errand that's warned about before its first step leaves nothing to undo" {
   var game = game_after(roped_slope, "r>")
   before = copy game
-  game.send_on(:rope(at(0, 0)))
+  _ = game.send_on(:rope(at(0, 0)))
   expect game.warning is not none
   game.decline()
   expect game == before

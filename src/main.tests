@@ -36,3 +36,10 @@ test "it says so if there's no terminal" {
   Terminal.attached = false
   expect main() == 1 and Log.lines.any(line => line.contains("can't use the terminal"))
 }
+
+test "Esc and a key that comes straight after it are both taken" {
+  run_as_written()
+  Stdin.after(1s, "\rt\x1bqq")
+  Stdin.after(2s, "\x03")
+  expect main() == 0
+}

@@ -16,6 +16,10 @@ const rows = 24
 const run_beat = 250ms
 const swing_beat = 600ms
 
+// This timer can't fire until the frame that set it has been drawn. One of zero would fire between
+// keys that arrive together, and a longer one could lose a prompt answer.
+const next_frame = 1us
+
 const muted = Style { color: :numbered(246) }
 const strong = Style { bold: true }
 const alarm = Style { color: :numbered(231), background: :numbered(124), bold: true }
@@ -49,14 +53,23 @@ pub fn show(edit app: App) {
 
     padding = (Size((room_across - columns) / 2), Size((room_down - rows) / 2))
     ui.column(height: :fill, padding: padding, () => page(app))
-    if app.game().haul.is_running() and ui.every("run", run_beat) { app.run() }
+    keep_time(edit app)
     ui.on_event(event => {
       :key(key, :plain) = event else return false
       app.press(key)
+      app.watch(ui.elapsed())  // A walk is timed from the key that began it.
       if app.has_quit { ui.quit() }
       true
     })
   })
+}
+
+fn keep_time(edit app: App) {
+  if app.game().haul.is_running() and ui.every("run", run_beat) { app.run() }
+  if app.playback?.beat() is some(beat) and ui.every("walk", beat) { app.watch(ui.elapsed()) }
+  if app.is_warning_unseen and app.shows_warning() and ui.after("warning", next_frame) {
+    app.note_warning_seen()
+  }
 }
 
 fn page(app: App) {
@@ -123,7 +136,7 @@ fn ringing(haul: Haul) {
 }
 
 fn haul_screen(app: App) {
-  haul = app.game().haul
+  haul = app.shown_haul()
   ui.row(() => {
     ui.label(haul.village.name, style: strong)
     ui.spacer()
@@ -174,7 +187,9 @@ fn fact(name: Str, value: Str, needs_care: Bool) {
 }
 
 fn message(app: App) {
-  if app.game().warning is some(after) {
+  if app.playback is not none {
+    ui.label("On your way. You needn't wait to press the next key.", style: muted)
+  } else if app.game().warning is some(after) {
     ui.label(words.warning(forecast(after)), style: alarm)
     ui.label("Let it go?  y yes  n no", style: alarm)
   } else if app.game().haul.is_running() {

@@ -1,4 +1,5 @@
 // A Session runs the view with no terminal.
+import ./scenes { at }
 import ./village { Village }
 
 type Sitting { app: App, session: ui.Session }
@@ -11,7 +12,7 @@ fn sit_down(size: (Int, Int) = (80, 24)) -> Sitting {
 
 // Returns the text on the screen afterward.
 fn Sitting.press(edit self, keys: Str) -> Text {
-  @session.send_keys(keys)
+  @session.send_keys(keys, uses_alt: false)
   @session.render((edit provider) => with ui.View = edit provider { show(edit @app) }).text()
 }
 
@@ -96,7 +97,7 @@ test "the game waits while the window is too small" {
 }
 
 test "any keys can be pressed on a screen of any size" (choices: List<u8>, across: u8, down: u8) {
-  keys = "hjkl \r\r\rbzxwr.uynRq?".char_list()
+  keys = "hjkl \r\r\rbzxwr.uynRq?fct12".char_list()
   var sitting = sit_down()
   for choice in choices { _ = sitting.press("{keys[Int(choice) % keys.size]}") }
   sitting.session.resize((Int(across), Int(down)))
@@ -223,4 +224,99 @@ test "t puts a digit on each tree in reach, until the next key" {
   }
 
   expect screen.contains("Which tree?") and sitting.press("\x1b") == before
+}
+
+fn Sitting.wait(edit self, time: Duration) -> Text {
+  @session.advance(time)
+  @press("")
+}
+
+// Lets each timer fire when it's due, and returns the minutes on the screen at each step of a walk.
+fn Sitting.follow_walk(edit self) -> List<Int> {
+  var minutes = List<Int>(), waited = 0s
+  while @app.playback is not none {
+    minutes.push(@app.shown_haul().minutes)
+    delay = @session.next_timeout() else panic("a walk has a timer")
+    waited += delay
+    _ = @wait(delay)
+    expect waited < 3s
+  }
+
+  minutes
+}
+
+test "an errand is shown a step at a time" {
+  var sitting = sit_down()
+  _ = sitting.press("\rf")
+  by_hand = "hhh llj "
+  for steps in 1..by_hand.size {
+    expect sitting.wait(90ms).lines()[..21] == screen_after(by_hand[..steps]).lines()[..21]
+  }
+
+  expect sitting.wait(90ms) == screen_after(by_hand)
+}
+
+const longest_fetch: List<Text> = ["....@{".".repeat(147)}o", ".B.."]
+
+test "every step of the longest errand is shown within three seconds" {
+  var sitting = sit_down_in(longest_fetch)
+  _ = sitting.press("f")
+  expect sitting.follow_walk() == List.filled_by(300, minute => minute)
+}
+
+test "a terminal that misses beats doesn't drag the walk out" {
+  var sitting = sit_down_in(longest_fetch)
+  expect sitting.press("f").contains(" 0 min") and sitting.wait(3s).contains("300 min")
+}
+
+test "a key finishes the walk at once, and then acts as usual" {
+  expect screen_after("fk") == screen_after("hhh llj k") and screen_after("fu") == screen_after("")
+}
+
+test "the bell comes home in the same time, however fast the errands are typed" {
+  pause = each(0ms, 200ms, 3s)
+  var sitting = sit_down()
+  for key in "EEEEfEEfEEEEfzEEfEEfxEEEEfEEfEE".replace("E", "\r").chars {
+    _ = sitting.press("{key}")
+    _ = sitting.wait(pause)
+  }
+
+  expect sitting.press("").contains("Home in 137 minutes")
+}
+
+// Climbs Church Hill until only the wedge holds the sledge.
+const to_the_last_wedge = "jj\r\r\r\rt2f\r\rf\r\r\r\rct1"
+
+test "an errand's warning comes after its walk, and its y is undone separately" {
+  var sitting = sit_down()
+  expect not sitting.press("{to_the_last_wedge}c").contains("Let it go?")
+  warned = sitting.wait(3s)
+  expect warned.contains("64 min") and warned.contains("run 5 cells and come to rest.")
+  expect sitting.app.game().haul.player == at(13, 7)
+
+  _ = sitting.wait(next_frame)
+  expect sitting.let_go().contains("65 min")
+  expect sitting.app.game().haul.sledge.bell().cell == at(10, 7)
+  expect sitting.press("u").contains("64 min") and sitting.app.game().haul.wedges == [at(13, 7)]
+  expect sitting.press("u").contains("62 min") and sitting.app.game().haul.player == at(14, 6)
+}
+
+test "no key that's pressed before an errand's warning is drawn answers it" {
+  var sitting = sit_down()
+  _ = sitting.press("{to_the_last_wedge}c")
+
+  // After the longer pause the walk is over, but its last frame hasn't been drawn.
+  sitting.session.advance(each(0ms, 100ms, 3s))
+  warned = sitting.press(each("y", "yyy", "n", "q", "\x1b", "hy", "?yy"))
+  expect warned.contains("64 min") and warned.contains("Let it go?")
+  expect sitting.wait(next_frame) == warned and sitting.press("y").contains("It's running away!")
+}
+
+test "a warning isn't seen behind the help, or in a window that's too small" {
+  var sitting = sit_down()
+  _ = sitting.press("{to_the_last_wedge}c")
+  if each(true, false) { _ = sitting.press("?") } else { sitting.session.resize((79, 24)) }
+  _ = sitting.watch()
+  sitting.session.resize((80, 24))
+  expect sitting.press("yy").contains("Let it go?")
 }
