@@ -9,6 +9,9 @@ It needs a terminal of at least 80 by 24, and looks best in 256 colors. Nothing 
 
 | Key | What it does |
 |-|-|
+| f | Fetch the nearest spare log, and lay it on the first bare dot or jack up a sledge that's aground |
+| c | Chock the sledge with a wedge just downhill, or pull the one that's there |
+| t, then a digit | Number the trees within a rope's reach, then go and tie or untie at one |
 | Arrows, or h j k l | Walk |
 | Space | Lift the log at your feet, or lay the one that you're carrying |
 | z, x | Turn the log at your feet, to steer the sledge left or right |
@@ -21,7 +24,9 @@ It needs a terminal of at least 80 by 24, and looks best in 256 colors. Nothing 
 | ? | Show the rules |
 | q | Go to the menu, and from there quit |
 
-Get the bell `▟▙` onto the `++` under the tower. The dots show where the sledge will go, and the picture below the map shows its rollers. To begin, open Foundry Green and press Enter three times. Then fetch a log, lay it on the first dot, and heave again.
+Get the bell `▟▙` onto the `++` under the tower. The dots show where the sledge will go, and the picture below the map shows its rollers. To begin, open Foundry Green and press Enter three times. Then press f to fetch a log, and heave again.
+
+f, c and t send you on errands. Each walks you through the job by the quickest way, and takes the minutes that it would by hand. You needn't watch, since any key finishes the walk. An errand that can't be finished is refused, one that would let the sledge go stops to warn you, and u takes back a whole one. `@●` is you with a log in your hands.
 
 ## What's proved
 These hold on any map. The claims take their words, such as solid, downhill and held, from src/terms.stet, which reads the marks on the plan and doesn't call the game's rules. It shares only which cells of the track are the nose, the bell and the tail. Undo and starting over put back a whole haul, so what's said here of moves and actions isn't about them.

@@ -138,7 +138,8 @@ fn ringing(haul: Haul) {
 fn haul_screen(app: App) {
   haul = app.shown_haul()
   ui.row(() => {
-    ui.label(haul.village.name, style: strong)
+    ui.label(haul.village.name, style: strong, width: :fixed(16))
+    ui.label("u undo  ? help  q menu", style: muted)
     ui.spacer()
     ui.label("{haul.minutes} min, par {haul.village.par}")
   })
@@ -150,19 +151,21 @@ fn haul_screen(app: App) {
 
   ui.row(height: :fixed(side_view.rows), gap: 2, () => {
     ui.canvas(width: :fixed(side_view.columns), (edit frame) => side_view.draw(edit frame, haul))
-    ui.column(width: :fill, () => status(haul))
+    ui.column(width: :fill, () => {
+      status(haul)
+      fact("Errands", "f fetch  c chock  t tie or untie", false)
+    })
   })
 
   if haul.is_home() { ringing(haul) }
   ui.column(height: :fixed(2), () => message(app))
   ui.label(
-    "Enter heave  Space lift/lay  z x angle  w wedge  r rope  u undo  ? help  q menu",
+    "←↓↑→ hjkl walk  Enter heave  b back  Space lift/lay  z x angle  w wedge  r rope",
     style: muted,
   )
 }
 
 fn status(haul: Haul) {
-  ui.spacer()
   fact(
     "Rollers",
     "{haul.sledge.roller_count()} under it, {haul.rollers_needed()} needed",
@@ -194,6 +197,7 @@ fn message(app: App) {
     ui.label("Let it go?  y yes  n no", style: alarm)
   } else if app.game().haul.is_running() {
     ui.label(words.refusal(:running), style: alarm)
+    ui.label(words.advice(app.game().haul))
   } else if app.game().haul.is_cracked {
     ui.label("The bell has cracked, and the founder isn't speaking to you.", style: alarm)
     ui.label("u take it back  R start over", style: alarm)
@@ -207,6 +211,6 @@ fn message(app: App) {
   } else if app.refusal is some(reason) {
     ui.label(words.refusal(reason), style: caution)
   } else {
-    ui.text(app.game().haul.village.advice)
+    ui.text(words.advice(app.game().haul))
   }
 }

@@ -320,3 +320,39 @@ test "a warning isn't seen behind the help, or in a window that's too small" {
   sitting.session.resize((80, 24))
   expect sitting.press("yy").contains("Let it go?")
 }
+
+test "the haul's screen shows the keys, and the help and the first advice teach the errands" {
+  keys = ["f fetch", "c chock", "t tie", "←↓↑→ hjkl walk", "b back", "u undo", "? help", "q menu"]
+  expect screen_after("").contains(each(keys))
+  expect ["f fetches", "c chocks", "t ties"].all(words => screen_after("").contains(words))
+  expect ["f  fetch", "c  chock", "t  number"].all(words => screen_after("?").contains(words))
+}
+
+test "the advice says what to do about a sledge that's unheld or aground, and that works" {
+  var sitting = sit_down()
+  expect sitting.press("k\r\r\r\ry").contains("Take it back with u")
+  unheld = sitting.watch()
+  expect unheld.contains("Chock it with c") and not unheld.contains("…")
+  _ = sitting.press("c")
+  aground = sitting.watch()
+  expect aground.contains("It's aground. Press f") and not aground.contains("…")
+  _ = sitting.press("f")
+  expect sitting.watch().contains("Going down, tie to a tree")
+}
+
+test "each reason for refusing an errand is shown whole" {
+  (plan, keys, reason): (List<Text>, Str, Str) = each(
+    (["@...", ".B.."], "f", "No log is spare."),
+    (["@o..", ".B.#"], "f", "no bare dot"),
+    (["@#o.", ".B.."], "f", "no way for you to get there"),
+    (["@oS.", ".B.."], "f", "over 300 minutes"),
+    (["@...", ".B.."], "c", "Nothing pulls the sledge"),
+    (["T@o...", ".B>>o."], "r\rl c", "your hands are full"),
+    (["@...", ".B.."], "t", "No tree is within a rope's reach"),
+    (["T@..T", ".B..."], "rt2", "no rope to spare"),
+  )
+
+  var sitting = sit_down_in(plan)
+  screen = sitting.press(keys)
+  expect screen.contains(reason) and not screen.contains("…")
+}

@@ -5,7 +5,7 @@ pub const all: List<Village> = [
   Village {
     name: "Foundry Green",
     summary: "A level lane with a kink in it",
-    advice: "Heave with Enter. As logs drop out behind, lift them with Space and lay them on the dots ahead. Turn one with z or x to steer for the ++ under the tower.",
+    advice: "Heave with Enter. When it needs a log, f fetches one to the dots. Turn it with z or x to steer for the ++. On hills, c chocks the sledge and t ties a rope.",
     par: 150,
     plan: [
       ",,T,,,,,,,,,,,,,,,,,,,,,,,,,,,,,,,,,T,,,",

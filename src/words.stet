@@ -8,12 +8,15 @@ pub const story = """
   """
 
 pub const help = """
-  Get the bell ▟▙ onto the ++ under the church tower.
+  Get the bell ▟▙ onto the ++ under the church tower. Errands do the walking:
+  f  fetch a spare log, and lay it on the first bare dot or jack the sledge up
+  c  chock the sledge with a wedge just downhill, or pull the one that's there
+  t  number the trees ♣ in reach, then press a digit to tie or untie at one
 
   Arrows, hjkl  walk                      Enter  have the founder heave
   Space         lift or lay a log         b      have him heave it back
   z  x          turn the log underfoot    .      wait a minute
-  w             set or pull a wedge       u      undo
+  w             set or pull a wedge       u      undo an action or an errand
   r             tie or untie at a tree ♣  R      start over      q  menu
 
   Rollers  go one cell while the sledge goes two, and drop out behind. Lay them
@@ -27,7 +30,6 @@ pub const help = """
   Ropes    reach {rope_length} cells from the bell, and hold while their tree is uphill.
            The founder can heave either way on a rope.
   Carts Θ  block the way, and knock loose logs off the road.
-
   Par earns ♪♪♪, and half as long again earns ♪♪. Time passes only when you act.
   """
 
@@ -100,6 +102,19 @@ pub fn hold(haul: Haul) -> Text {
   }
 
   "{pull}, held by {holds.join(" & ")}"
+}
+
+// What to do about a sledge that's aground or unheld, or else the village's own advice.
+pub fn advice(haul: Haul) -> Str {
+  if haul.is_running() {
+    "Take it back with u, and hold the sledge with a rope or a wedge first."
+  } else if haul.is_loose() {
+    "It's aground, and nothing holds it on the slope. Chock it with c, or tie it to a tree uphill with t. Then f fetches a log and jacks it up."
+  } else if not haul.has_enough_rollers() {
+    "It's aground. Press f to fetch a log and jack it up, or walk into it with one, until it has enough rollers."
+  } else {
+    haul.village.advice
+  }
 }
 
 // What would come of a heave now.
