@@ -43,7 +43,7 @@ table log_text(angle: Angle) -> Str {
   :falling => "\u{2572}"
 }
 
-const timber = 52
+const timber = 16
 const bronze = 220
 
 pub fn draw(edit frame: Frame, haul: Haul) {
@@ -101,18 +101,19 @@ fn draw_sledge(edit frame: Frame, haul: Haul) {
   put(edit frame, nose.cell, Tile { text: "{arrow(nose.heading)} ", ink: 231, paper: timber })
 }
 
-// The player's second column shows what's underfoot, and the color shows whether they're laden.
+// The player's second column shows the log that they're carrying, or else what's underfoot.
 fn draw_player(edit frame: Frame, haul: Haul) {
-  underfoot = if haul.log_at(haul.player) is some(log) {
-    log_text(log.angle)
-  } else if haul.wedges.has(haul.player) {
-    "◢"
+  if haul.is_carrying {
+    put(edit frame, haul.player, Tile { text: "@●", ink: 16, paper: 231 })
   } else {
-    " "
+    put(edit frame, haul.player, Tile { text: "@{underfoot(haul) else " "}", ink: 16, paper: 51 })
   }
+}
 
-  paper: u8 = if haul.is_carrying { 90 } else { 19 }
-  put(edit frame, haul.player, Tile { text: "@{underfoot}", ink: 231, paper })
+// The shape of what the player is standing over.
+pub fn underfoot(haul: Haul) -> Str? {
+  if haul.log_at(haul.player) is some(log) { return log_text(log.angle) }
+  if haul.wedges.has(haul.player) { "◢" } else { none }
 }
 
 fn put_on_ground(edit frame: Frame, haul: Haul, cell: Cell, text: Str, ink: u8) {

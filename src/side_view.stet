@@ -65,6 +65,7 @@ fn draw_cell(edit frame: Frame, haul: Haul, place: Int, stretch: Stretch, is_wal
   (text, color) = match pull_along(ground, stretch.heading) {
     some(:forward) => ("> > > ", 173)
     some(:back) => ("< < < ", 173)
+    none if ground is :road => ("::::::", 248)
     none if ground is :mud => ("~~~~~~", 137)
     none if ground is :grass => ("\"\"\"\"\"\"", 71)
     none if ground is :tower_floor => ("++++++", 230)
@@ -78,7 +79,7 @@ fn draw_cell(edit frame: Frame, haul: Haul, place: Int, stretch: Stretch, is_wal
       frame.put(column, row, "▒▒▒▒▒▒", Style { color: :numbered(131) })
     }
   } else if haul.log_at(stretch.cell) is not none {
-    frame.put(if is_behind { column + slot_columns } else { column }, log_row, "(o)", timber)
+    frame.put(if is_behind { column + slot_columns } else { column }, log_row, " ● ", timber)
   } else if haul.wedges.has(stretch.cell) {
     frame.put(column, log_row, if is_behind { "    █◣" } else { "◢█" }, about_to_drop)
   }

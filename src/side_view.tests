@@ -8,11 +8,11 @@ fn picture(haul: Haul) -> List<Text> {
 
 test "the rollers slip back a slot with each heave, and drop out behind" {
   var haul = haul_on(["@......", ".B.o..."])
-  expect picture(haul)[log_row] == "         (o)   (o)   (o)(o)"
+  expect picture(haul)[log_row] == "         (o)   (o)   (o) ●"
   play(edit haul, ">")
   expect picture(haul)[log_row] == "      (o)   (o)   (o)(o)"
   play(edit haul, ">")
-  expect picture(haul)[log_row] == "   (o)   (o)   (o)(o)"
+  expect picture(haul)[log_row] == "    ●    (o)   (o)(o)"
 }
 
 test "it shows the slope, and the rope and wedge that hold the sledge" {
@@ -21,6 +21,10 @@ test "it shows the slope, and the rope and wedge that hold the sledge" {
   expect picture(haul)[0].starts_with("♣──")
   expect picture(haul)[log_row].ends_with("◢█")
   expect picture(haul)[ground_row] == "▔▔▔▔▔▔▔▔▔▔▔▔> > > > > > > > > > > >"
+}
+
+test "a road looks unlike a lane" {
+  expect picture(haul_on(["@....", ".B.=."]))[ground_row].ends_with("▔▔▔▔▔▔::::::▔▔▔▔▔▔")
 }
 
 test "two walls that touch at a corner are drawn as a wall, and hide the log beyond them" {

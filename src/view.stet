@@ -174,12 +174,19 @@ fn status(haul: Haul) {
   fact("Slope", words.hold(haul), haul.is_loose())
   next_heave = words.next_heave(haul)
   fact("Heave", next_heave, next_heave != "ready")
-  fact("Hands", if haul.is_carrying { "carrying a log" } else { "empty" }, false)
+  fact("Hands", hands(haul), false)
   fact(
     "Spare",
     "{haul.spare_wedges().with_noun("wedge", "wedges")}, {haul.spare_ropes().with_noun("rope", "ropes")}",
     false,
   )
+}
+
+// On the map a carried log hides what's underfoot, so that's shown here.
+fn hands(haul: Haul) -> Text {
+  if not haul.is_carrying { return "empty" }
+  shape = map_view.underfoot(haul) else return "carrying a log"
+  "carrying a log, with {shape} underfoot"
 }
 
 fn fact(name: Str, value: Str, needs_care: Bool) {

@@ -356,3 +356,9 @@ test "each reason for refusing an errand is shown whole" {
   screen = sitting.press(keys)
   expect screen.contains(reason) and not screen.contains("…")
 }
+
+test "a carried log shows beside the player, and the status then shows what's underfoot" {
+  expect screen_after("hhh").contains("@┃") and screen_after("hhh ").contains("@●")
+  screen = screen_after("hhh hh")
+  expect screen.contains("@●") and screen.contains("carrying a log, with ┃ underfoot")
+}
