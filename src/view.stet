@@ -124,7 +124,7 @@ fn help_screen() {
 
 fn ringing(haul: Haul) {
   _ = ui.every("swing", swing_beat)
-  ui.overlay(:center, () => ui.panel("{haul.village.name} has its bell", padding: (3, 1), () => {
+  ui.overlay(:below, () => ui.panel("{haul.village.name} has its bell", padding: (3, 1), () => {
     for line in swings[ui.elapsed().ms() / swing_beat.ms() % 2] {
       ui.label(line, style: bronze, align: :center)
     }
@@ -140,6 +140,9 @@ fn haul_screen(app: App) {
   ui.row(() => {
     ui.label(haul.village.name, style: strong, width: :fixed(16))
     ui.label("u undo  ? help  q menu", style: muted)
+
+    // The panel hangs from that label, so that it only covers the map.
+    if haul.is_home() { ringing(haul) }
     ui.spacer()
     ui.label("{haul.minutes} min, par {haul.village.par}")
   })
@@ -157,7 +160,6 @@ fn haul_screen(app: App) {
     })
   })
 
-  if haul.is_home() { ringing(haul) }
   ui.column(height: :fixed(2), () => message(app))
   ui.label(
     "←↓↑→ hjkl walk  Enter heave  b back  Space lift/lay  z x angle  w wedge  r rope",

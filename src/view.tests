@@ -362,3 +362,14 @@ test "a carried log shows beside the player, and the status then shows what's un
   screen = screen_after("hhh hh")
   expect screen.contains("@●") and screen.contains("carrying a log, with ┃ underfoot")
 }
+
+test "the ringing panel keeps to the map, clear of the status lines" {
+  size = each((80, 24), (81, 25), (120, 50))
+  var sitting = sit_down(size)
+  screen = sitting.press("EEEEfEEfEEEEfzEEfEEfxEEEEfEEfEE".replace("E", "\r"))
+  first_row = (size.1 - rows) / 2 + 1
+  top = screen.lines().find_where(line => line.contains("has its bell")) else panic("it has a top")
+  bottom = screen.lines().find_where(line => line.contains("╰")) else panic("it has a bottom")
+  expect first_row <= top and bottom < first_row + village.height
+  expect screen.contains("Rollers 2 under it, 2 needed") and not screen.contains("…")
+}
