@@ -1,4 +1,5 @@
-// Plays the first village through the built program, PROGRAM, on a terminal of its own.
+// Plays one village by hand and another by errands, through the built program, PROGRAM, on a
+// terminal of its own.
 import exec
 import net
 import settings
@@ -39,6 +40,16 @@ fn main() {
     "\r\rhhhj lkllkll \r\rhhhjjj lllllkkkk x\r\r\r\rhjj lllllk \r\rhhhj lkllllj \r\r".bytes
   )
   wait_for(terminal, edit screen, "Home in 137 minutes")
+
+  // On Church Hill, no y that's typed along with an errand answers its warning.
+  terminal.add("qjj\r\r\r\rt2f\r\rf\r\r\r\rct1cyyy".bytes)
+  wait_for(terminal, edit screen, "run 5 cells and come to rest")
+
+  // Say no, watch a walk to its end, and type the rest all at once.
+  terminal.add("nut2".bytes)
+  wait_for(terminal, edit screen, "held by rope & wedge")
+  terminal.add("cf\r\rf\r\r\r\rct3t2cf\r\rf\r\r\r\rf\r\rf\r".bytes)
+  wait_for(terminal, edit screen, "Home in 215 minutes")
   terminal.add("qq".bytes)
 
   // Read to the end, since it can't end while the terminal's buffer is full.

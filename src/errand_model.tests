@@ -1,0 +1,175 @@
+// Compares errands, in random play, with a slow model that's written from NOTES.md. The model finds
+// its own way by the marks on the plan, and can only ask the game for ordinary actions.
+import random
+import ./errand { Errand }
+import ./game { Game }
+import ./grid { Cell, Side }
+import ./haul { Action, Haul }
+import ./scenes { actions }
+import ./village { Village }
+
+const yard = Village {
+  name: "Yard",
+  wedges: 2,
+  ropes: 1,
+  plan: [
+    "o.T.>>>S~.#o",
+    "@o~o>>>=~.T#",
+    ".B..>>>=o...",
+    ".~~.>T.=,#~.",
+    "#o.E=====..o",
+  ],
+}
+
+const sides: [Side; 4] = [:north, :east, :south, :west]
+
+// In reading order.
+fn cells_where(is_wanted: fn(Cell) -> Bool) -> List<Cell> {
+  List.filled_by(60, i => Cell { x: i % 12, y: i / 12 }).filter(cell => is_wanted(cell))
+}
+
+fn minutes_into(haul: Haul, cell: Cell) -> Int? {
+  mark = try yard.plan.get(cell.y)?.get(cell.x)
+  if mark is '#' | 'T' or haul.sledge.covers(cell) { none } else if mark == '~' { 2 } else { 1 }
+}
+
+// Spreads out from a cell a minute at a time.
+fn walk_minutes(haul: Haul, from: Cell, to: Cell) -> Int? {
+  var arrivals: List<(Int, Cell)> = [(0, from)], seen = Set.of([from]), now = 0
+  while arrivals.any(arrival => arrival.0 >= now) {
+    for (_, cell) in arrivals.filter(arrival => arrival.0 == now) {
+      if cell == to { return now }
+      for next in sides.map(side => cell.step(side)) {
+        minutes = minutes_into(haul, next) else continue
+        if not seen.has(next) { arrivals.push((now + minutes, next)) }
+        seen.add(next)
+      }
+    }
+
+    now += 1
+  }
+
+  none
+}
+
+fn minutes_through(haul: Haul, next: Cell, goal: Cell) -> Int? {
+  (try minutes_into(haul, next)) + (try walk_minutes(haul, next, goal))
+}
+
+// An action, and whether it finishes the errand.
+type Move = (Action, Bool)
+
+// Makes the move on the nearest of these cells, or else goes toward it.
+fn at_nearest(haul: Haul, is_goal: fn(Cell) -> Bool, move: Move) -> Move? {
+  goals = cells_where(is_goal)
+  least = try goals.filter_map(cell => walk_minutes(haul, haul.player, cell)).min()
+  if least == 0 { return move }
+  goal = try goals.first_where(cell => walk_minutes(haul, haul.player, cell) == least)
+  side = try sides.first_where(side => minutes_through(haul, haul.player.step(side), goal) == least)
+  is_blocked = haul.carts.any(cart => cart.cell == haul.player.step(side))
+  (if is_blocked { :wait } else { :walk(side) }, false)
+}
+
+fn cell_below(haul: Haul) -> Cell? { haul.sledge.next_cell(try haul.downhill()) }
+
+fn is_spare(haul: Haul, cell: Cell) -> Bool {
+  is_holding =
+    haul.downhill() is some(way) and haul.obstacle(way) == :log_end_on and cell_below(haul) == cell
+  haul.log_at(cell) is not none and not is_holding and haul.course().all(dot => dot.cell != cell)
+}
+
+fn toward_sledge(haul: Haul, cell: Cell) -> Side? {
+  sides.first_where(side => haul.sledge.covers(cell.step(side)))
+}
+
+fn next_move(haul: Haul, errand: Errand) -> Move? {
+  match errand {
+    :fetch if not haul.is_carrying =>
+      at_nearest(haul, cell => is_spare(haul, cell), (:lift_or_lay, false))
+    :fetch if not haul.has_enough_rollers() => {
+      if toward_sledge(haul, haul.player) is some(side) { return (:walk(side), true) }
+      at_nearest(haul, cell => toward_sledge(haul, cell) is not none, (:wait, false))
+    }
+    :fetch => {
+      dot = try haul.course().first_where(dot => haul.log_at(dot.cell) is none)
+      at_nearest(haul, cell => cell == dot.cell, (:lift_or_lay, true))
+    }
+    :chock => {
+      below = try cell_below(haul)
+      if haul.wedges.size == yard.wedges and not haul.wedges.has(below) {
+        return at_nearest(haul, cell => haul.wedges.has(cell), (:wedge, false))
+      }
+
+      is_bare = haul.log_at(below) is none
+      at_nearest(
+        haul,
+        cell => cell == below,
+        (if is_bare { :wedge } else { :lift_or_lay }, is_bare),
+      )
+    }
+    :rope(tree) => at_nearest(haul, cell => cell.distance_squared(tree) is 1 | 2, (:rope, true))
+  }
+}
+
+// The game after doing the errand by hand, or none if it can't be finished.
+fn by_hand(start: Haul, errand: Errand) -> Game? {
+  var game = Game.of(start)
+  loop {
+    (action, is_last) = try next_move(game.haul, errand)
+    game.request(action) catch _ { return none }
+    if game.haul.minutes > start.minutes + 300 { return none }
+    if is_last or game.warning is not none { return game }
+  }
+}
+
+type Outcome = done | warned | refused
+
+fn compare(edit game: Game, errand: Errand) -> Outcome {
+  before = copy game
+  model = by_hand(game.haul, errand) else {
+    expect game.send_on(errand) fails _
+    expect game == before
+    return :refused
+  }
+
+  _ = game.send_on(errand)
+  expect game.haul == model.haul and game.warning == model.warning
+  expect game.haul.sledge.track == before.haul.sledge.track and not game.haul.is_running()
+
+  var undone = copy game
+  if game.haul == before.haul { undone.decline() } else { undone.undo() }
+  expect undone == before
+  if game.warning is none { :done } else { :warned }
+}
+
+// Returns each errand that was tried, and what came of it.
+fn wander(seed: u64) -> List<(Errand, Outcome)> {
+  errands = [Errand.fetch, Errand.fetch, Errand.chock, Errand.chock]
+    + yard.cells_marked('T').map(tree => Errand.rope(tree))
+  moves = actions("NSEEWooxzw>>>>>><")
+  var rng = random.new(seed), game = Game.new(yard), tried = List<(Errand, Outcome)>()
+  for _ in 0..80 {
+    if rng.below(3) == 0 {
+      errand = errands[rng.below(errands.size)]
+      tried.push((errand, compare(edit game, errand)))
+    } else {
+      game.request(moves[rng.below(moves.size)]) catch _ {}
+    }
+
+    if rng.below(3) == 0 { game.confirm() } else { game.decline() }
+    while game.haul.is_running() { game.run() }
+    if game.haul.is_over() { game.undo() }
+  }
+
+  tried
+}
+
+test "an errand does just what the model does by hand" (seed: u64) { _ = wander(seed) }
+
+test "random play sees each kind of errand done, warned about and refused" {
+  var tried = Set<(Errand, Outcome)>()
+  for seed in 0..40 { tried.extend(wander(u64(seed))) }
+  for errand in [Errand.fetch, Errand.chock, Errand.rope(Cell { x: 2, y: 0 })] {
+    for outcome in Outcome.all { expect tried.has((errand, outcome)) }
+  }
+}
