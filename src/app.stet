@@ -34,6 +34,15 @@ pub type App {
     if @visits[i].game.warning is not none { i == @selected and @page is :haul }
   }
 
+  // A warning that's behind a walk doesn't count as seen.
+  claim every i in 0..@visits.size {
+    if @visits[i].game.warning is not none and @playback is not none { @is_warning_unseen }
+  }
+
+  // Trees are only numbered on the haul's page, and never over a warning.
+  claim @trees.is_empty()
+    or @page is :haul and every visit in @visits { visit.game.warning is none }
+
   // A refusal doesn't outlast the state of things that it was about.
   claim every pub method {
     if @refusal is not none {
@@ -102,6 +111,11 @@ pub fn App.press(edit self, key: Key) {
     heeds_warning((old @visits)[i].game, is_in_sight, key, @visits[i].game)
   }
 
+  // Only an errand's warning has to wait to be seen.
+  claim if @is_warning_unseen and not old @is_warning_unseen {
+    key is :char('f') | :char('c') or not (old @trees).is_empty()
+  }
+
   @refusal = none
   @playback = none
   if @shows_help {
@@ -137,10 +151,26 @@ pub fn App.run(edit self) {
 }
 
 pub fn App.watch(edit self, now: Duration) {
+  claim identical(@visits, old @visits)
+
   if edit @playback is some(playback) and not playback.advance(now) { @playback = none }
 }
 
+// **Typing speed doesn't matter.** A key does the same however much of a walk has been watched.
+pub fn watching_changes_nothing(app: App, now: Duration, key: Key) -> ProofOnly<Bool> {
+  claim result
+
+  var hasty = copy app, patient = copy app
+  patient.watch(now)
+  hasty.press(key)
+  patient.press(key)
+  proof_only(identical(hasty, patient))
+}
+
 pub fn App.note_warning_seen(edit self) {
+  claim identical(@visits, old @visits)
+  claim if @playback is not none or @shows_help { @is_warning_unseen == old @is_warning_unseen }
+
   if @shows_warning() { @is_warning_unseen = false }
 }
 
@@ -163,7 +193,7 @@ fn App.move_selection(edit self, by: Int) {
 }
 
 fn App.press_in_haul(edit self, key: Key) {
-  proved require @page is :haul
+  proved require @page is :haul and @trees.is_empty() and @playback is none
 
   edit game = @visits[@selected].game
 
@@ -193,6 +223,8 @@ fn App.press_in_haul(edit self, key: Key) {
 }
 
 fn App.number_trees(edit self) {
+  proved require @page is :haul and every visit in @visits { visit.game.warning is none }
+
   @trees = numbered_trees(@game().haul) catch reason {
     @refusal = reason
     return
@@ -201,6 +233,8 @@ fn App.number_trees(edit self) {
 
 // Any key but a tree's digit only cancels.
 fn App.choose_tree(edit self, key: Key) {
+  proved require @page is :haul
+
   trees = replace(edit @trees, [])
   :char(digit) = key else return
   number = digit.to_digit(10) else return
@@ -208,15 +242,16 @@ fn App.choose_tree(edit self, key: Key) {
 }
 
 fn App.send_on(edit self, errand: Errand) {
-  proved require @page is :haul
+  proved require @page is :haul and @trees.is_empty()
 
-  steps = @visits[@selected].game.send_on(errand) catch reason {
+  edit game = @visits[@selected].game
+  steps = game.send_on(errand) catch reason {
     @refusal = reason
     return
   }
 
+  @is_warning_unseen = game.warning is not none
   @playback = Playback.of(steps)
-  @is_warning_unseen = @game().warning is not none
 }
 
 fn App.note_best(edit self) {

@@ -3,6 +3,7 @@ import ./grid { Cell }
 import ./haul { Action, Haul, Refusal }
 import ./route
 import ./sledge { length }
+import ./terms
 
 const max_minutes = 300
 
@@ -20,9 +21,20 @@ data Task { cell: Cell, action: Action, is_last: Bool = false }
 
 // Works out the whole errand before any of it is done, so that it can be refused whole.
 pub fn plan(start: Haul, errand: Errand) -> Trip {
+  claim if succeeds {
+    terms.is_done_by_hand(start, result.steps, result.end) and terms.is_left_safe(start, result.end)
+  }
+
+  claim if succeeds { result.end.minutes <= start.minutes + 300 }
+  claim if succeeds and result.warning is some(after) { terms.is_loose(after) }
+  claim if terms.is_over(start) or terms.is_running(start) { fails }
+
   start.check_in_play()
   var steps = List<Step>(), end = copy start
   loop {
+    invariant terms.is_done_by_hand(start, steps, end) and terms.is_left_safe(start, end)
+    invariant end.minutes <= start.minutes + max_minutes
+
     // The task is chosen afresh each time, since carts knock logs about.
     task = next_task(end, errand)
     has_arrived = end.player == task.cell

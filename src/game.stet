@@ -50,6 +50,21 @@ pub fn Game.request(edit self, action: Action) {
 // Does the whole errand at once, or all that comes before an action that needs a warning. Returns
 // the steps that were taken.
 pub fn Game.send_on(edit self, errand: Errand) -> List<Step> {
+  // **An errand is only ordinary actions,** which neither move the sledge nor let it go.
+  claim if succeeds {
+    terms.is_done_by_hand(old @haul, result, @haul) and terms.is_left_safe(old @haul, @haul)
+  }
+
+  // **A refused errand changes nothing.**
+  claim if fails { identical(self, old self) }
+
+  // One undo takes it all back, and there are no false alarms.
+  claim if succeeds {
+    identical(@past, if result.is_empty() { old @past } else { old @past + [old @haul] })
+  }
+
+  claim if succeeds and @warning is some(after) { terms.is_loose(after) }
+
   trip = plan(@haul, errand)
   if not trip.steps.is_empty() { @past.push(replace(edit @haul, trip.end)) }
   @warning = trip.warning

@@ -1,5 +1,6 @@
 // What the words in the rules mean, for the claims to use. These go by NOTES.md and the marks on a
 // plan. They repeat some of the code on purpose: if they called it, one slip would change both.
+import ./errand { Step }
 import ./grid { Cell, Heading }
 import ./haul { Action, Haul, Refusal }
 import ./log { Angle }
@@ -360,4 +361,26 @@ pub spec fn minutes_for(before: Haul, action: Action, after: Haul) -> Int {
     :walk(_) if mark_at(after.village, after.player) == '~' => 2
     else => 1
   }
+}
+
+// ---- Errands
+
+// Each step's action is allowed, and leads to the haul that the next step starts from. This calls
+// the rules for ordinary actions, since an errand is defined by them.
+pub spec fn is_done_by_hand(start: Haul, steps: [Step], end: Haul) -> Bool {
+  identical(start, haul_at(steps, 0, end)) and every i in 0..steps.size {
+    steps[i].before.after(steps[i].action) returns after
+      and identical(after, haul_at(steps, i + 1, end))
+  }
+}
+
+spec fn haul_at(steps: [Step], index: Int, end: Haul) -> Haul {
+  if 0 <= index < steps.size { steps[index].before } else { end }
+}
+
+// The sledge hasn't moved, isn't about to, and hasn't lost its last hold.
+pub spec fn is_left_safe(before: Haul, after: Haul) -> Bool {
+  after.sledge.track == before.sledge.track
+    and not is_running(after)
+    and (is_loose(before) or not is_loose(after))
 }
