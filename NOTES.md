@@ -1,7 +1,7 @@
 # Notes
 
 ## Open questions
-- **When has an errand's warning been "shown"?** Decided that it's once the warning has been drawn, so neither the key that cuts the walk short nor any that arrive with it can answer. It could also have to stay up long enough to be read.
+- **When has an errand's warning been "shown"?** Decided that it's once the warning has been drawn, so neither the key that cuts the walk short nor any that arrive with it can answer. It could also have to stay up long enough to be read. An ordinary action's warning still takes a y that's typed ahead.
 - **What if the nearest cell by a tree is one where r would take another tree?** Decided that the errand goes to the nearest cell where r takes the chosen one. No village with a rope has two trees that close.
 - **Does the action that's warned about count toward an errand's 300 minutes?** Decided no, since the errand ends before it.
 
@@ -42,6 +42,7 @@
 - Each village keeps its haul and its best time until the program ends. Undo gives the minutes back. It never sets the sledge running.
 - A runaway goes on behind the help and the menu, but waits while another village is chosen.
 - In a window under 80 by 24 the game stands still, since a warning could be out of sight.
+- On the map a carried log hides what's underfoot, so the status shows that instead.
 
 ### Errands
 - f lifts the nearest spare log, unless one is being carried, and lays it on the first dot without a log. If the sledge is aground, it jacks that one log under it instead, from the nearest cell beside it.
