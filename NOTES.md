@@ -1,9 +1,7 @@
 # Notes
 
 ## Open questions
-- **When has an errand's warning been "shown"?** Decided that it's once the warning has been drawn, so neither the key that cuts the walk short nor any that arrive with it can answer. It could also have to stay up long enough to be read. An ordinary action's warning still takes a y that's typed ahead.
-- **What if the nearest cell by a tree is one where r would take another tree?** Decided that the errand goes to the nearest cell where r takes the chosen one. No village with a rope has two trees that close.
-- **Does the action that's warned about count toward an errand's 300 minutes?** Decided no, since the errand ends before it.
+- **Should U warn before it puts back a sledge that's running, or newly unheld?** The redo ticket has U put it straight back, but rule 4 excuses only undo. Decided that U warns there, and y then puts it back exactly. A run that had ended with the sledge held or on the level comes back with no warning, even if it hit a wall and cracked the bell.
 
 ## Rules that must always hold
 1. For every two cells that the sledge advances, the rollers beneath it advance exactly one.
@@ -17,6 +15,8 @@
 9. An errand leaves the haul exactly as some sequence of ordinary actions would, minutes included, and never moves the sledge.
 10. No errand releases the last restraint unwarned, and no key answers an errand's warning before it's been shown.
 11. A refused errand changes nothing, and how fast I type never changes what an errand does.
+12. What U puts back is exactly what undo took away, minutes included.
+13. U never puts back anything from another village, or anything that I undid before doing something new.
 
 ## Other rules
 - The player calls each heave, and the village waits between keys.
@@ -43,14 +43,23 @@
 - A runaway goes on behind the help and the menu, but waits while another village is chosen.
 - In a window under 80 by 24 the game stands still, since a warning could be out of sight.
 - On the map a carried log hides what's underfoot, so the status shows that instead.
+- The side view gives the church, hedges, water and trees the shapes and colors that they have on the map. The map's edge is a hedge there, and a gap between two corners is a house's red wall.
+
+### Redo
+- U puts back the last action, whole errand or start over that undo took back, with no walk to watch. After several undos the latest comes first, and u takes back a U.
+- Anything new that u could take back forgets all that's waiting, even R at the very start, or the same action done again by hand. A refusal, a warning that's declined, the help and the menu forget nothing.
+- Each village keeps its own redo until the program ends.
+- With nothing to put back, U says "There's nothing to redo.", even during a run or once the haul is over.
+- U's warning is answered like an ordinary action's. Its y is part of the U, so it forgets nothing. A run that was undone part way goes on from where it was.
 
 ### Errands
 - f lifts the nearest spare log, unless one is being carried, and lays it on the first dot without a log. If the sledge is aground, it jacks that one log under it instead, from the nearest cell beside it.
 - A log is spare unless it's on the dots or holds the sledge. It holds if it lies end on just downhill, even when a rope holds too.
 - c goes to the cell just downhill of the sledge, and pulls the wedge that's there. Otherwise it sets one, first pulling the nearest if none is spare, and lifting any log in the way. That log stays in the player's hands.
-- t numbers the trees within a rope's reach of the bell, in reading order, from 1 to 9. No village has more in reach at once. A tree's digit goes to the nearest of its eight neighbors, to tie or untie. Any other key only cancels, even ? or q.
+- t numbers the trees within a rope's reach of the bell, in reading order, from 1 to 9. No village has more in reach at once. A tree's digit goes to the nearest of its eight neighbors where r would take that tree and no other, to tie or untie. Any other key only cancels, even ?, q or U.
 - Nearest means fewest minutes' walk, mud included, ignoring carts. Ties go to the northmost, then the westmost. Between equally quick steps the order is north, east, south, west, and if a cart is in that cell the player waits a minute. All of it is chosen afresh before each action.
-- An errand that can't be finished is refused whole, with the first reason that it meets: no spare log, bare dot, pull, wedge, rope, tree in reach or way there, hands too full to lift a log, or over 300 minutes needed. None starts during a run, or once the haul is over.
+- An errand that can't be finished is refused whole, with the first reason that it meets: no spare log, bare dot, pull, wedge, rope, tree in reach or way there, hands too full to lift a log, or over 300 minutes needed. An action that it stops to warn about doesn't count toward those. None starts during a run, or once the haul is over.
 - An errand ends just before an action that needs a warning. y does that action alone, and n leaves the player there. One u takes back a whole errand, and a y is undone separately.
+- An errand's warning has been shown once it's been drawn, so neither the key that cuts the walk short nor any that arrive with it can answer. An ordinary action's warning takes a y that's typed ahead.
 - The walk is shown step by step, within three seconds. A key finishes it at once, and then acts as usual.
 - Esc is never joined to a quick key after it, so Alt and a letter count as Esc and then that letter. Keys with Ctrl aren't the game's, and neither finish a walk nor cancel t.
