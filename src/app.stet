@@ -56,9 +56,9 @@ pub type App {
 // and while the help isn't hiding it. With no warning, no key sets the sledge running. Nor does any
 // leave it newly unheld, except that undo can go back to when it was aground and unheld.
 spec fn heeds_warning(before: Game, is_in_sight: Bool, key: Key, after: Game) -> Bool {
-  if before.warning is some(released) {
+  if before.warning is some(warning) {
     if is_in_sight and key is :char('y') {
-      identical(after.haul, released) and after.warning is none
+      identical(after.haul, warning.after) and after.warning is none
     } else if is_in_sight and key is :char('n') | :char('q') | :escape {
       identical(after.haul, before.haul) and after.warning is none
     } else {

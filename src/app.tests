@@ -56,7 +56,7 @@ fn App.time_and_place(self) -> (Int, Cell) { (@game().haul.minutes, @game().haul
 
 fn App.has_log(self, x: Int, y: Int) -> Bool { @game().haul.log_at(at(x, y)) is not none }
 
-fn App.foreseen(self) -> Forecast? { forecast(try @game().warning) }
+fn App.foreseen(self) -> Forecast? { forecast(try @game().warning?.after) }
 
 test "f fetches until no log is spare, and each u takes back a whole errand" {
   var app = app_after("Foundry Green", "f")

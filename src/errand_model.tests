@@ -137,8 +137,15 @@ fn compare(edit game: Game, errand: Errand) -> Outcome {
   expect game.haul.sledge.track == before.haul.sledge.track and not game.haul.is_running()
 
   var undone = copy game
-  if game.haul == before.haul { undone.decline() } else { undone.undo() }
-  expect undone == before
+  if game.haul == before.haul {
+    undone.decline()
+    expect undone == before
+  } else {
+    undone.undo()
+    expect undone.haul == before.haul and undone.past == before.past and undone.warning is none
+    expect undone.undone == [game.haul]
+  }
+
   if game.warning is none { :done } else { :warned }
 }
 

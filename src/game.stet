@@ -1,16 +1,20 @@
 // Stands between the player and a haul. It warns before the last restraint is released, and can
-// take actions back.
+// take actions back and put them back.
 import ./errand { Errand, Step, plan }
-import ./haul { Action, Haul }
+import ./haul { Action, Haul, Refusal }
 import ./terms
 import ./village { Village }
 
+// `after` is what the haul will become if the player answers yes.
+pub data Warning { after: Haul, is_for_redo: Bool = false }
+
 pub type Game {
   pub readonly haul: Haul,
-  // What the haul will become if the player answers yes to the warning.
-  pub readonly warning: Haul? = none,
+  pub readonly warning: Warning? = none,
   // The haul before each action or errand that was done.
-  past: List<Haul> = [],
+  pub readonly past: List<Haul> = [],
+  // The haul before each undo that can still be put back.
+  pub readonly undone: List<Haul> = [],
 }
   // Nothing moves while a warning waits, and undo never sets the sledge running.
   claim if @warning is not none { not terms.is_running(@haul) }
@@ -29,22 +33,18 @@ pub fn Game.request(edit self, action: Action) {
   claim if fails or @warning is not none { identical(@haul, old @haul) }
 
   // There are no false alarms.
-  claim if @warning is some(after) { terms.is_loose(after) }
+  claim if @warning is some(warning) { terms.is_loose(warning.after) }
 
   // An action that the haul allows is either done or asked about.
   claim if (old @haul).after(action) returns after {
-    succeeds and identical(@warning else @haul, after)
+    succeeds and identical(@warning?.after else @haul, after)
   } else {
     fails
   }
 
   @warning = none
   after = @haul.after(action)
-  if after.is_released_since(@haul) {
-    @warning = after
-  } else {
-    @past.push(replace(edit @haul, after))
-  }
+  if after.is_released_since(@haul) { @warning = Warning { after } } else { @do_anew(after) }
 }
 
 // Does the whole errand at once, or all that comes before an action that needs a warning. Returns
@@ -63,18 +63,19 @@ pub fn Game.send_on(edit self, errand: Errand) -> List<Step> {
     identical(@past, if result.is_empty() { old @past } else { old @past + [old @haul] })
   }
 
-  claim if succeeds and @warning is some(after) { terms.is_loose(after) }
+  claim if succeeds and @warning is some(warning) { terms.is_loose(warning.after) }
 
   trip = plan(@haul, errand)
-  if not trip.steps.is_empty() { @past.push(replace(edit @haul, trip.end)) }
-  @warning = trip.warning
+  if not trip.steps.is_empty() { @do_anew(trip.end) }
+  @warning = trip.warning.map(after => Warning { after })
   trip.steps
 }
 
 pub fn Game.confirm(edit self) {
-  claim identical(@haul, old @warning else old @haul) and @warning is none
+  claim identical(@haul, (old @warning)?.after else old @haul) and @warning is none
 
-  if @warning.take() is some(after) { @past.push(replace(edit @haul, after)) }
+  warning = @warning.take() else return
+  if warning.is_for_redo { @put_back() } else { @do_anew(warning.after) }
 }
 
 pub fn Game.decline(edit self) {
@@ -98,7 +99,19 @@ pub fn Game.undo(edit self) {
   claim identical(@haul, (old @past).last() else old @haul) and @warning is none
 
   @warning = none
-  if @past.pop() is some(before) { @haul = before }
+  if @past.pop() is some(before) { @undone.push(replace(edit @haul, before)) }
+}
+
+// Puts back what undo last took away. That may be a sledge that was running or unheld, so it's
+// warned about as an action would be.
+pub fn Game.redo(edit self) {
+  after = @undone.last() else fail Refusal.nothing_to_redo
+  @warning = none
+  if after.is_released_since(@haul) {
+    @warning = Warning { after, is_for_redo: true }
+  } else {
+    @put_back()
+  }
 }
 
 // This can be undone too, unless the sledge is running.
@@ -106,8 +119,19 @@ pub fn Game.start_over(edit self) {
   claim terms.downhill(@haul) is none and @warning is none
 
   @warning = none
+  @undone.clear()
   before = replace(edit @haul, Haul.new(@haul.village.value))
   if not before.is_running() { @past.push(before) }
+}
+
+fn Game.do_anew(edit self, take after: Haul) {
+  @undone.clear()
+  @past.push(replace(edit @haul, after))
+}
+
+fn Game.put_back(edit self) {
+  after = @undone.pop() else panic("there's something to put back")
+  @past.push(replace(edit @haul, after))
 }
 
 pub type Stop = level | held | grounded | cracked

@@ -14,7 +14,7 @@ fn Game.play(edit self, letters: Str) {
   }
 }
 
-fn Game.foreseen(self) -> Forecast? { forecast(try @warning) }
+fn Game.foreseen(self) -> Forecast? { forecast(try @warning?.after) }
 
 const roped_slope: List<Text> = ["T@......", ".B>>>>>."]
 
@@ -34,8 +34,9 @@ test "yes lets the sledge go, and undo brings it back" {
   game.confirm()
   game.run()
   expect game.haul.sledge.bell().cell == at(3, 1) and game.warning is none
+  ran = copy game.haul
   game.undo()
-  expect game == before
+  expect game == Game { ..before, undone: [ran] }
 }
 
 test "with a wedge set the rope comes off freely, and then the wedge is the last restraint" {
@@ -80,4 +81,86 @@ test "an errand that's warned about before its first step leaves nothing to undo
   expect game.warning is not none
   game.decline()
   expect game == before
+}
+
+test "redo puts back each undo, the latest first, and undo takes back a redo" {
+  var game = game_after(roped_slope, "r>E")
+  done = copy game
+  game.undo()
+  undone_once = copy game
+  game.undo()
+  game.redo()
+  expect game == undone_once
+  game.redo()
+  expect game == done
+  expect game.redo() fails :nothing_to_redo
+  expect game == done
+  game.undo()
+  expect game == undone_once
+}
+
+test "an undo with nothing to take back leaves nothing more to put back" {
+  var game = game_after(roped_slope, "E")
+  for _ in 0..3 { game.undo() }
+  game.redo()
+  expect game == game_after(roped_slope, "E")
+}
+
+test "a run that had ended safely is put back whole, with no warning" {
+  var game = game_after(["@.....", ".B>>.."], ">")
+  game.confirm()
+  while game.haul.is_running() { game.run() }
+  ran = copy game
+  game.undo()
+  game.redo()
+  expect game == ran
+}
+
+test "redo warns before it puts back a sledge that's running, or aground and unheld" {
+  cells_run = each(0..=3)
+  var game = game_after(roped_slope, "r>r")
+  game.confirm()
+  for _ in 0..cells_run { game.run() }
+  let_go = copy game
+  game.undo()
+  held = copy game
+  game.redo()
+  expect game.haul == held.haul
+  expect game.foreseen() == Forecast { cells: 3 - cells_run, stop: :grounded }
+  game.decline()
+  expect game == held
+  game.redo()
+  game.confirm()
+  expect game == let_go
+}
+
+// The sledge runs aground, the player takes a step, and both are undone.
+fn runaway_undone() -> Game {
+  var game = game_after(roped_slope, "r>r")
+  game.confirm()
+  while game.haul.is_running() { game.run() }
+  game.play("E")
+  game.undo()
+  game.undo()
+  game
+}
+
+test "yes to a redo's warning keeps what else is waiting" {
+  var game = runaway_undone()
+  waiting = copy game.undone[0]
+  game.redo()
+  game.confirm()
+  game.redo()
+  expect game.haul == waiting and game.warning is none
+}
+
+test "an action's warning forgets the redo at yes, and not at no" {
+  var game = runaway_undone()
+  before = copy game
+  game.play("r")
+  game.decline()
+  expect game == before
+  game.play("r")
+  game.confirm()
+  expect game.redo() fails :nothing_to_redo
 }

@@ -21,7 +21,7 @@ pub table Turn | eighths: Int {
 // What can stand in the sledge's way.
 pub type Obstacle = wall | wedge | log_end_on | cart
 
-// Why an action or an errand can't be done. One that's refused changes nothing and takes no time.
+// Why an action, an errand or a redo can't be done. A refusal changes nothing and takes no time.
 pub type Refusal =
   | no_way_through
   | no_log_here
@@ -44,6 +44,7 @@ pub type Refusal =
   | no_way_there
   | hands_full
   | too_long
+  | nothing_to_redo
 
 pub type Haul {
   pub readonly village: Frozen<Village>,

@@ -138,7 +138,7 @@ fn wander(seed: u64) -> Int {
   }
 
   for _ in 0..400 { game.undo() }
-  expect game == Game.new(yard)
+  expect game.haul == Haul.new(yard) and game.past.is_empty() and game.warning is none
   runs
 }
 

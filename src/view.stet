@@ -201,8 +201,8 @@ fn fact(name: Str, value: Str, needs_care: Bool) {
 fn message(app: App) {
   if app.playback is not none {
     ui.label("On your way. You needn't wait to press the next key.", style: muted)
-  } else if app.game().warning is some(after) {
-    ui.label(words.warning(forecast(after)), style: alarm)
+  } else if app.game().warning is some(warning) {
+    ui.label(words.warning(forecast(warning.after)), style: alarm)
     ui.label("Let it go?  y yes  n no", style: alarm)
   } else if app.game().haul.is_running() {
     ui.label(words.refusal(:running), style: alarm)

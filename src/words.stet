@@ -64,6 +64,7 @@ pub table refusal(reason: Refusal) -> Str {
   :no_way_there         => "There's no way for you to get there."
   :hands_full           => "A log lies where the wedge goes, and your hands are full. Lay yours down."
   :too_long             => "That errand would take over 300 minutes."
+  :nothing_to_redo      => "There's nothing to redo."
 }
 
 table stop_words(stop: Stop) -> Str {
