@@ -20,13 +20,16 @@ It needs a terminal of at least 80 by 24, and looks best in 256 colors. Nothing 
 | Enter, b | Have the founder heave forward, or back |
 | y, n | Answer a warning |
 | . | Wait a minute |
-| u, R | Undo, or start the village over |
+| u, U | Undo, or redo what you undid |
+| R | Start the village over |
 | ? | Show the rules |
 | q | Go to the menu, and from there quit |
 
 Get the bell `▟▙` onto the `++` under the tower. The dots show where the sledge will go, and the picture below the map shows its rollers. To begin, open Foundry Green and press Enter three times. Then press f to fetch a log, and heave again.
 
 f, c and t send you on errands. Each walks you through the job by the quickest way, and takes the minutes that it would by hand. You needn't watch, since any key finishes the walk. An errand that can't be finished is refused, one that would let the sledge go stops to warn you, and u takes back a whole one. `@●` is you with a log in your hands.
+
+If you press u once too often, U puts back what it took away, until you do something new. It warns you first if that would leave the sledge unheld on a slope.
 
 ## What's proved
 These hold on any map. The claims take their words, such as solid, downhill and held, from src/terms.stet, which reads the marks on the plan and doesn't call the game's rules. It shares only which cells of the track are the nose, the bell and the tail, and judges an errand by the game's own ordinary actions. Undo and starting over put back a whole haul, so what's said here of moves and actions isn't about them.

@@ -210,6 +210,7 @@ fn App.press_in_haul(edit self, key: Key) {
     :char('c') => @send_on(:chock)
     :char('t') => @number_trees()
     :char('u') | :backspace => game.undo()
+    :char('U') => game.redo() catch reason { @refusal = reason }
     :char('R') => game.start_over()
     :char('q') | :escape => @page = :menu
     :char('n') if game.haul.is_home() => {

@@ -24,6 +24,7 @@ test "each key does what README.md says" {
     ([:enter, :char('b')], "><"),
     ([:enter, :up, :char('u')], ">"),
     ([:enter, :up, :backspace], ">"),
+    ([:enter, :up, :char('u'), :char('U')], ">N"),
     ([:enter, :up, :char('R')], ""),
     ([:char('y'), :char('n'), :tab], ""),
   )
@@ -145,6 +146,97 @@ test "a tree's digit sends the player to tie the rope there" {
 }
 
 test "after t, any other key only cancels" {
-  key = each("04Eftchu?qR ".char_list())
+  key = each("04EftchuU?qR ".char_list())
   expect app_after("Church Hill", "EEEt{key}") == app_after("Church Hill", "EEE")
+}
+
+fn App.time_and_bell(self) -> (Int, Cell) {
+  (@game().haul.minutes, @game().haul.sledge.bell().cell)
+}
+
+fn App.expect_nothing_to_redo(edit self) {
+  before = copy @visits
+  @type_keys("U")
+  expect @refusal == :nothing_to_redo and @visits == before
+}
+
+test "each U puts back one more heave, until there's nothing to redo" {
+  var app = app_after("Foundry Green", "")
+  app.expect_nothing_to_redo()
+  app.type_keys("EEEuu")
+  expect app.time_and_bell() == (2, at(7, 9))
+  app.type_keys("U")
+  expect app.time_and_bell() == (4, at(8, 9))
+  app.type_keys("U")
+  expect app.time_and_bell() == (6, at(9, 9))
+  app.expect_nothing_to_redo()
+}
+
+test "U puts back a whole errand with no walk to watch, and u takes it back again" {
+  var app = app_after("Foundry Green", "ffuu")
+  expect app.game().haul.minutes == 0
+  app.press(:char('U'))
+  expect app.time_and_place() == (8, at(8, 9)) and app.has_log(8, 9) and app.playback is none
+  app.type_keys("U")
+  expect app.time_and_place() == (21, at(9, 9)) and app.has_log(9, 9)
+  app.type_keys("u")
+  expect app.time_and_place() == (8, at(8, 9))
+}
+
+test "a refused errand keeps the redo, and waiting a minute forgets it" {
+  var app = app_after("Foundry Green", "ffuc")
+  expect app.game().haul.minutes == 8 and app.refusal == :no_pull
+  app.type_keys("U")
+  expect app.game().haul.minutes == 21
+  app.type_keys("u.")
+  expect app.game().haul.minutes == 9
+  app.expect_nothing_to_redo()
+}
+
+test "U puts back a start over, and a new one forgets the redo" {
+  var app = app_after("Foundry Green", "EEEfRu")
+  expect app.time_and_place() == (17, at(11, 9))
+  app.type_keys("U")
+  expect app.time_and_place() == (0, at(9, 8))
+  app.type_keys("uu")
+  expect app.game().haul.minutes == 6
+  app.type_keys("R")
+  expect app.game().haul.minutes == 0
+  app.expect_nothing_to_redo()
+}
+
+test "anything new forgets the redo, even the same heave again or R at the start" {
+  var app = app_after("Church Hill", "EEuu{each("E", "h", "f", "t1", "w", "R", "hu.")}")
+  app.expect_nothing_to_redo()
+}
+
+test "a key that does nothing to the haul forgets nothing" {
+  keys = each("b", " ", "c", "??", "?U", "qE", "qUE", "t0", "y", "n", "u")
+  expect app_after("Church Hill", "EEuu{keys}UU").game() == app_after("Church Hill", "EE").game()
+}
+
+test "U only takes the trees' numbers away, and the next puts the rope back" {
+  var app = app_after("Church Hill", "EEEt2u")
+  before = copy app
+  expect app.game().haul.minutes == 6 and app.game().haul.ropes.is_empty()
+  app.type_keys("tU")
+  expect app == before
+  app.type_keys("U")
+  expect app.time_and_place() == (14, at(14, 6)) and app.game().haul.ropes == [at(15, 5)]
+}
+
+test "each village keeps its own redo, which puts the carts back too" {
+  var app = App.new()
+  app.type_keys("jjjjEEEEffu")
+  expect app.game().haul.village.name == "Market Cross"
+  expect app.game().haul.minutes == 17 and not app.has_log(11, 4)
+  app.type_keys("qkkkE")
+  expect app.game().haul.village.name == "Crook Lane"
+  app.expect_nothing_to_redo()
+
+  // Nor does doing something new here forget it.
+  app.type_keys("{each("", "E")}qjjjEU")
+  expect app.game().haul.minutes == 33 and app.has_log(10, 4) and app.has_log(11, 4)
+  app.type_keys("f")
+  expect app.game().haul.minutes == 65 and app.has_log(12, 5)
 }

@@ -139,7 +139,7 @@ fn haul_screen(app: App) {
   haul = app.shown_haul()
   ui.row(() => {
     ui.label(haul.village.name, style: strong, width: :fixed(16))
-    ui.label("u undo  ? help  q menu", style: muted)
+    ui.label("u undo  U redo  ? help  q menu", style: muted)
 
     // The panel hangs from that label, so that it only covers the map.
     if haul.is_home() { ringing(haul) }
@@ -204,6 +204,9 @@ fn message(app: App) {
   } else if app.game().warning is some(warning) {
     ui.label(words.warning(forecast(warning.after)), style: alarm)
     ui.label("Let it go?  y yes  n no", style: alarm)
+  } else if app.refusal == :nothing_to_redo {
+    // Unlike the other refusals, this isn't explained by a run or by the haul being over.
+    ui.label(words.refusal(:nothing_to_redo), style: caution)
   } else if app.game().haul.is_running() {
     ui.label(words.refusal(:running), style: alarm)
     ui.label(words.advice(app.game().haul))

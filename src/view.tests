@@ -45,7 +45,7 @@ test "a warning stays until it's answered, and yes lets the sledge run" {
   var sitting = sit_down()
   warned = sitting.press("{to_the_hill}\r")
   expect warned.contains("It would run 1 cell and come to rest.")
-  expect sitting.press("\r\r lwru") == warned
+  expect sitting.press("\r\r lwruU") == warned
   expect sitting.press("n").contains("would let it run")
     and not sitting.press("y").contains("running")
   expect sitting.press("\ry").contains("It's running away!")
@@ -97,7 +97,7 @@ test "the game waits while the window is too small" {
 }
 
 test "any keys can be pressed on a screen of any size" (choices: List<u8>, across: u8, down: u8) {
-  keys = "hjkl \r\r\rbzxwr.uynRq?fct12".char_list()
+  keys = "hjkl \r\r\rbzxwr.uUynRq?fct12".char_list()
   var sitting = sit_down()
   for choice in choices { _ = sitting.press("{keys[Int(choice) % keys.size]}") }
   sitting.session.resize((Int(across), Int(down)))
@@ -372,4 +372,46 @@ test "the ringing panel keeps to the map, clear of the status lines" {
   bottom = screen.lines().find_where(line => line.contains("╰")) else panic("it has a bottom")
   expect first_row <= top and bottom < first_row + village.height
   expect screen.contains("Rollers 2 under it, 2 needed") and not screen.contains("…")
+}
+
+test "the top line and the help give the key for redo" {
+  expect screen_after("").lines()[0].contains("u undo  U redo")
+  expect screen_after("?").contains("U      redo")
+}
+
+const home_in_foundry_green = "EEEfEEfEEEEfzEEfEEfxEEEEfEEfEE".replace("E", "\r")
+
+test "U brings the bell home again, and it rings" {
+  var sitting = sit_down()
+  expect sitting.press("\r{home_in_foundry_green}u").contains("135 min")
+  expect sitting.app.game().haul.sledge.bell().cell == at(26, 5)
+  screen = sitting.press("U")
+  expect screen.contains("Home in 137 minutes") and screen.contains("DING!")
+}
+
+test "U says that there's nothing to redo, even during a run or once the haul is over" {
+  (plan, keys, beats, usual): (List<Text>, Str, Int, Str) = each(
+    (["@...", ".B.."], "", 0, "ready"),
+    (["@...", ".BX."], "\r", 0, "The bell is home!"),
+    (["@.....", ".B>>>#"], "\ry", 0, "It's running away!"),
+    (["@.....", ".B>>>#"], "\ry", 1, "The bell has cracked"),
+  )
+
+  var sitting = sit_down_in(plan)
+  _ = sitting.press(keys)
+  before = sitting.wait(run_beat * beats)
+  expect before.contains(usual) and sitting.press("U").contains("There's nothing to redo.")
+  expect sitting.press("\t") == before
+}
+
+test "U warns before it sets the sledge running again, and holding it down doesn't answer" {
+  var sitting = sit_down_in(["@.......", ".B>>>>>>"])
+  _ = sitting.press("\ry")
+  part_way = sitting.wait(run_beat)
+  held = sitting.press("u")
+  warned = sitting.press("U")
+  expect warned.contains("It would run 2 cells and run aground.")
+  expect sitting.press("UUu") == warned and sitting.wait(10s) == warned
+  expect sitting.press("n") == held and sitting.press("Uy") == part_way
+  expect sitting.watch().contains("1 under it")
 }

@@ -17,7 +17,7 @@ pub const help = """
   Space         lift or lay a log         b      have him heave it back
   z  x          turn the log underfoot    .      wait a minute
   w             set or pull a wedge       u      undo an action or an errand
-  r             tie or untie at a tree ♣  R      start over      q  menu
+  r             tie or untie at a tree ♣  U      redo    R  start over    q  menu
 
   Rollers  go one cell while the sledge goes two, and drop out behind. Lay them
            on the dots ahead. The bell needs 2 under it in a lane, 3 on grass
