@@ -6,9 +6,13 @@ import ./log { Angle }
 import ./village { Ground, Village, height, width }
 
 // Two columns of text, and their colors out of the terminal's 256.
-data Tile { text: Str, ink: u8, paper: u8 }
+pub data Tile { text: Str, ink: u8, paper: u8 }
 
-table ground_tile(ground: Ground) -> Tile {
+pub fn Tile.style(self) -> Style {
+  Style { color: :numbered(@ink), background: :numbered(@paper), bold: true }
+}
+
+pub table ground_tile(ground: Ground) -> Tile {
   :lane        => Tile { text: "  ", ink: 95, paper: 180 }
   :road        => Tile { text: "::", ink: 245, paper: 248 }
   :grass       => Tile { text: ", ", ink: 71, paper: 65 }
@@ -121,6 +125,5 @@ fn put_on_ground(edit frame: Frame, haul: Haul, cell: Cell, text: Str, ink: u8) 
 }
 
 fn put(edit frame: Frame, cell: Cell, tile: Tile) {
-  style = Style { color: :numbered(tile.ink), background: :numbered(tile.paper), bold: true }
-  frame.put(2 * cell.x, cell.y, tile.text, style)
+  frame.put(2 * cell.x, cell.y, tile.text, tile.style())
 }

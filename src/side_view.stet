@@ -3,8 +3,9 @@
 import extra/tui { Frame, Style }
 
 import ./haul { Haul }
+import ./map_view { ground_tile }
 import ./sledge { Stretch, length }
-import ./village { pull_along }
+import ./village { Ground, pull_along }
 
 pub const columns = 36
 pub const rows = 6
@@ -75,14 +76,20 @@ fn draw_cell(edit frame: Frame, haul: Haul, place: Int, stretch: Stretch, is_wal
   frame.put(column, ground_row, text, Style { color: :numbered(u8(color)) })
   is_behind = place == 0
   if is_wall {
-    for row in 1..=log_row {
-      frame.put(column, row, "▒▒▒▒▒▒", Style { color: :numbered(131) })
-    }
+    (shape, style) = wall_look(ground)
+    for row in 1..=log_row { frame.put(column, row, shape, style) }
   } else if haul.log_at(stretch.cell) is not none {
     frame.put(if is_behind { column + slot_columns } else { column }, log_row, " ● ", timber)
   } else if haul.wedges.has(stretch.cell) {
     frame.put(column, log_row, if is_behind { "    █◣" } else { "◢█" }, about_to_drop)
   }
+}
+
+// The red wall is a house, or a gap between two corners that the sledge can't get through.
+fn wall_look(ground: Ground) -> (Text, Style) {
+  if ground is :house or not ground.is_solid { return ("▒▒▒▒▒▒", Style { color: :numbered(131) }) }
+  tile = ground_tile(ground)
+  (tile.text.repeat(3), tile.style())
 }
 
 // A rope is drawn on the side that it pulls from.

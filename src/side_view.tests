@@ -1,3 +1,4 @@
+import ./map_view
 import ./scenes { haul_on, play }
 
 fn picture(haul: Haul) -> List<Text> {
@@ -53,4 +54,23 @@ test "the first wall that's drawn ahead is where the founder's heaves would stop
 
     play(edit haul, ">")
   }
+}
+
+fn style_of(frame: Frame, row: Int, text: Str) -> Style? {
+  frame.runs()[row].first_where(run => run.text.contains(text))?.style
+}
+
+test "the church, a hedge, water and a tree each have the shape and colors that the map gives them" {
+  (mark, shape) = each(("C", "▓▓"), ("%", "▚▚"), ("w", "≈≈"), ("T", "♣♣"))
+  haul = haul_on([".B.{mark}@"])
+  var side = Frame.new((columns, rows)), map = Frame.new((10, 1))
+  draw(edit side, haul)
+  map_view.draw(edit map, haul)
+  on_map = style_of(map, 0, shape) else panic("it's on the map")
+  for row in 1..=log_row { expect style_of(side, row, shape.repeat(3)) == on_map }
+}
+
+test "each wall ahead has its own shape, and the map's edge is a hedge" {
+  (lane, ahead) = each(("#T", "▒▒▒▒▒▒♣♣♣♣♣♣"), (".w", "      ≈≈≈≈≈≈"), ("C", "▓▓▓▓▓▓▚▚▚▚▚▚"))
+  expect picture(haul_on(["@...", ".B.{lane}"]))[log_row].ends_with(ahead)
 }

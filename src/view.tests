@@ -415,3 +415,26 @@ test "U warns before it sets the sledge running again, and holding it down doesn
   expect sitting.press("n") == held and sitting.press("Uy") == part_way
   expect sitting.watch().contains("1 under it")
 }
+
+// The style of this shape where it fills the side view's cell just ahead of the sledge.
+fn Sitting.wall_ahead(edit self, shape: Str) -> Style? {
+  frame = @session.render((edit provider) => with ui.View = edit provider { show(edit @app) })
+  row = village.height + 2
+  ahead = frame.text().lines()[row].char_list()[24..30]
+  if ahead != shape.char_list() { return none }
+  frame.runs()[row].first_where(run => run.text.contains(shape))?.style
+}
+
+test "the side view shows the gray church ahead once the bell is home" {
+  var sitting = sit_down()
+  _ = sitting.press("\r{home_in_foundry_green}uU")
+  expect sitting.wall_ahead("▓▓▓▓▓▓")?.color == :numbered(248)
+}
+
+test "the side view shows a green hedge when the sledge's nose is against one" {
+  var sitting = sit_down()
+  _ = sitting.press("EEEEfEEfxEfxE".replace("E", "\r"))
+  expect sitting.app.game().haul.minutes == 51
+    and sitting.app.game().haul.obstacle(:forward) == :wall
+  expect sitting.wall_ahead("▚▚▚▚▚▚")?.color == :numbered(28)
+}
