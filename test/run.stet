@@ -41,6 +41,13 @@ fn main() {
   )
   wait_for(terminal, edit screen, "Home in 137 minutes")
 
+  // Undo more than there is, and put it all back.
+  terminal.add("u".repeat(150).bytes)
+  wait_for(terminal, edit screen, " 0 min, par 150")
+  terminal.add("U".repeat(150).bytes)
+  wait_for(terminal, edit screen, "There's nothing to redo.")
+  wait_for(terminal, edit screen, "Home in 137 minutes")
+
   // On Church Hill, no y that's typed along with an errand answers its warning.
   terminal.add("qjj\r\r\r\rt2f\r\rf\r\r\r\rct1cyyy".bytes)
   wait_for(terminal, edit screen, "run 5 cells and come to rest")
