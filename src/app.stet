@@ -71,6 +71,24 @@ spec fn heeds_warning(before: Game, is_in_sight: Bool, key: Key, after: Game) ->
   }
 }
 
+// What a key may do to the hauls that are waiting to be put back. Only undo adds one, which is the
+// haul that it took away, and only redo takes one. Any other key forgets them all if it changes the
+// haul or leaves something to undo, and otherwise forgets nothing. A y counts as a redo only if it
+// answers U's own warning.
+spec fn tends_redo(before: Game, key: Key, after: Game) -> Bool {
+  is_redo = if before.warning is some(warning) { warning.is_for_redo } else { key is :char('U') }
+  if after.warning is some(raised) and raised.is_for_redo != is_redo { return false }
+  if identical(after.haul, before.haul) and identical(after.past, before.past) {
+    identical(after.undone, before.undone)
+  } else if key is :char('u') | :backspace {
+    identical(after.undone, before.undone + [before.haul])
+  } else if is_redo {
+    identical(after.undone + [after.haul], before.undone)
+  } else {
+    after.undone.is_empty()
+  }
+}
+
 table action_for(key: Key) -> Action? {
   :up or :char('k')    => :walk(:north)
   :down or :char('j')  => :walk(:south)
@@ -111,6 +129,13 @@ pub fn App.press(edit self, key: Key) {
     heeds_warning((old @visits)[i].game, is_in_sight, key, @visits[i].game)
   }
 
+  // **Nothing stale is put back,** and each village keeps its own redo.
+  claim every i in 0..@visits.size {
+    spec before = (old @visits)[i].game
+    tends_redo(before, key, @visits[i].game)
+      and (i == old @selected or identical(@visits[i].game, before))
+  }
+
   // Only an errand's warning has to wait to be seen.
   claim if @is_warning_unseen and not old @is_warning_unseen {
     key is :char('f') | :char('c') or not (old @trees).is_empty()
@@ -139,6 +164,10 @@ pub fn App.run(edit self) {
   claim every i in 0..@visits.size {
     spec before = (old @visits)[i].game
     terms.is_running(before.haul) or identical(@visits[i].game, before)
+  }
+
+  claim every i in 0..@visits.size {
+    identical(@visits[i].game.undone, (old @visits)[i].game.undone)
   }
 
   // **It runs downhill unless held.** Each beat reaches the sledge of the village that's chosen.
@@ -194,6 +223,23 @@ fn App.move_selection(edit self, by: Int) {
 
 fn App.press_in_haul(edit self, key: Key) {
   proved require @page is :haul and @trees.is_empty() and @playback is none
+  proved require @refusal is none
+
+  claim @visits.size == old @visits.size
+  claim every i in 0..@visits.size {
+    heeds_warning((old @visits)[i].game, not old @is_warning_unseen, key, @visits[i].game)
+  }
+
+  claim every i in 0..@visits.size {
+    spec before = (old @visits)[i].game
+    tends_redo(before, key, @visits[i].game)
+      and (i == old @selected or identical(@visits[i].game, before))
+  }
+
+  claim if @refusal is not none {
+    @selected == old @selected
+      and every i in 0..@visits.size { identical(@visits[i].game.haul, (old @visits)[i].game.haul) }
+  }
 
   edit game = @visits[@selected].game
 

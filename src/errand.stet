@@ -27,6 +27,11 @@ pub fn plan(start: Haul, errand: Errand) -> Trip {
 
   claim if succeeds { result.end.minutes <= start.minutes + 300 }
   claim if succeeds and result.warning is some(after) { terms.is_loose(after) }
+  claim if succeeds {
+    identical(result.end.village, start.village)
+      and if result.warning is some(after) { identical(after.village, start.village) }
+  }
+
   claim if terms.is_over(start) or terms.is_running(start) { fails }
 
   start.check_in_play()
@@ -34,6 +39,7 @@ pub fn plan(start: Haul, errand: Errand) -> Trip {
   loop {
     invariant terms.is_done_by_hand(start, steps, end) and terms.is_left_safe(start, end)
     invariant end.minutes <= start.minutes + max_minutes
+    invariant identical(end.village, start.village)
 
     // The task is chosen afresh each time, since carts knock logs about.
     task = next_task(end, errand)

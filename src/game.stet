@@ -20,6 +20,21 @@ pub type Game {
   claim if @warning is not none { not terms.is_running(@haul) }
   claim every before in @past { not terms.is_running(before) }
 
+  // A run is always the latest thing that was done, so there's nothing to put back after one.
+  claim if terms.is_running(@haul) { @undone.is_empty() }
+  claim every i in 1..@undone.size { not terms.is_running(@undone[i]) }
+
+  // A redo's warning is about the very haul that it would put back.
+  claim if @warning is some(warning) and warning.is_for_redo {
+    identical(@undone.last(), some(warning.after))
+  }
+
+  // **Nothing comes from another village.**
+  claim every method { identical(@haul.village, (old @haul).village) }
+  claim every other in @past { identical(other.village, @haul.village) }
+  claim every other in @undone { identical(other.village, @haul.village) }
+  claim if @warning is some(warning) { identical(warning.after.village, @haul.village) }
+
 pub fn Game.of(haul: Haul) -> Game { Game { haul } }
 pub fn Game.new(village: Village) -> Game { Game.of(Haul.new(village)) }
 
@@ -105,6 +120,15 @@ pub fn Game.undo(edit self) {
 // Puts back what undo last took away. That may be a sledge that was running or unheld, so it's
 // warned about as an action would be.
 pub fn Game.redo(edit self) {
+  claim fails == (old @undone).is_empty()
+  claim if fails { identical(self, old self) }
+  claim if succeeds {
+    identical(some(@warning?.after else @haul), (old @undone).last())
+  }
+
+  // There are no false alarms.
+  claim if succeeds and @warning is some(warning) { terms.is_loose(warning.after) }
+
   after = @undone.last() else fail Refusal.nothing_to_redo
   @warning = none
   if after.is_released_since(@haul) {
@@ -125,13 +149,45 @@ pub fn Game.start_over(edit self) {
 }
 
 fn Game.do_anew(edit self, take after: Haul) {
+  proved require not terms.is_running(@haul)
+  proved require identical(after.village, @haul.village)
+
+  @warning = none
   @undone.clear()
   @past.push(replace(edit @haul, after))
 }
 
 fn Game.put_back(edit self) {
+  proved require @warning is none and not @undone.is_empty()
+
   after = @undone.pop() else panic("there's something to put back")
   @past.push(replace(edit @haul, after))
+}
+
+// **Redo puts back exactly what undo took away.** The whole game is as it was, with all else that
+// can be undone or put back, so the same goes for any number of undos.
+pub fn redo_reverses_undo(before: Game) -> ProofOnly<Bool> {
+  require before.warning is none and not before.past.is_empty()
+
+  claim succeeds and result
+
+  var game = copy before
+  game.undo()
+  game.redo()
+  game.confirm()
+  proof_only(identical(game, before))
+}
+
+pub fn undo_reverses_redo(before: Game) -> ProofOnly<Bool> {
+  require before.warning is none and not before.undone.is_empty()
+
+  claim succeeds and result
+
+  var game = copy before
+  game.redo()
+  game.confirm()
+  game.undo()
+  proof_only(identical(game, before))
 }
 
 pub type Stop = level | held | grounded | cracked
