@@ -27,3 +27,34 @@ These follow the rules as they're written, but could hurt a player.
 - The built program, in a terminal: undo and redo around warnings, runs, crashes, R and the finish; answers typed ahead, behind the help and across a resize; leaving a village during a run; Esc with a quick key, other odd keys, a paste, the mouse and Ctrl-Z; and starting with no terminal. 5,000 waits, undos and redos took about 3 s each.
 - 120,000 random keys across the six villages, on a simulated screen. Nothing panicked, and no other line was cut short. Each of the 4,579 warnings was shown and could be answered.
 - 7,891 errands in the six villages, against the project's slow model, which its own test runs only in a small yard. All agreed.
+
+## 2027-01-08, of 216f5a7
+A second look at the same code, where the review above didn't go. Inputs are written as they are there, and each case was seen in the built program. That review's findings are still open.
+
+### Bugs
+Both are small. I found no panic, lost haul or broken rule of movement.
+
+1. **In 16 colors, hedges are drawn in the same green as the grass.**
+   - Input: `TERM=screen tmp/main`, with COLORTERM unset, and open Crook Lane. It's the same with TERM set to xterm, linux or tmux.
+   - Right answer: the hedge at (7,2) can be told from the grass at (7,1), since one is a wall and the other isn't. README.md only says that the game "looks best" in 256 colors, and with NO_COLOR the hedges are plain to see.
+   - What it did: both are bold green on the same green (`ESC[0;1;32;42m`). Unless the terminal brightens bold text, that's one unbroken field, with walls in it that can't be seen. I read this from the colors that the program sent.
+2. **Shift with an arrow or Tab neither cancels t nor closes the help.**
+   - Input: Church Hill, `t`, then Shift-Up or Shift-Tab. Likewise after `?`.
+   - Right answer: the numbers or the help go away. The screen says "Any other key cancels" and "Press any key", and NOTES.md excepts only keys with Ctrl.
+   - What it did: nothing. Tab, F1, Page Up and Delete all work.
+
+### For the owner to decide
+These follow the rules as they're written, but could mislead a player.
+
+- **An errand can pen a cart in by itself, and then wait for it to leave.** In Market Cross, `EEEfEEfffxEEEfEEfEEEEf` says "That errand would take over 300 minutes." The errand's way leads to (17,9), which is the only way out for a cart that has stopped against the sledge. Unlike the case in the last review, the sledge alone shuts nothing in, and waiting two minutes first lets f do the job in 12. It happens at the end of High Tor's road too.
+- **The advice says to press f when f will be refused.** In Church Hill, `EEEfEffft2EEft2`, `y` runs the sledge back and grounds it. The screen says "Press f to fetch a log and jack it up", and f says "No log is spare." All four loose logs are on the dots just ahead, where they're no use until it's jacked up. Lifting one by hand is the way on.
+- **The side view can show one rope as two, or as none.** In Church Hill, `EEEt2fEEfEEEE` draws a rope and a tree on each side, just where the advice says to move the village's only rope. `ffxEEft2E` draws none, though it's tied.
+- **The help's rule for ropes is wrong on a slant.** It says that they "hold while their tree is uphill". In High Tor, `EfzEt1E` warns of a run though the rope is tied uphill, and after `EfzEt2E`, `y` a tree that's three cells downhill holds the sledge. NOTES.md has the true rule, and the warning is right.
+- **Backspace undoes,** and neither the help, README.md nor NOTES.md says so.
+
+### What I tried
+- Up to 375,000 random keys across the six villages, going on from each new place that the sledge reached, so that every village was finished many times. At each state I did what the screen advised, and looked at whether it worked. Nothing panicked. c held every unheld sledge, unless it was refused for full hands.
+- Market Cross by errands along its usual route, after each wait from 0 to 59 minutes. No errand was refused, and each haul took 176 to 191 minutes.
+- The built program: TERM set to xterm, screen, tmux, linux, vt100 and dumb; NO_COLOR and LANG=C; SIGTERM, SIGHUP and SIGINT during a run, and closing the terminal while the bell rings; a key held down during a run; an errand's warning declined and raised again in one burst of keys; shrinking the window while the trees are numbered; and best times after undo, R and a slower finish.
+- README.md's gap for undo, back to a sledge that's aground and unheld. It did no harm, since the status says NOT HELD and jacking up warns.
+- A history of 10,000 actions, after which a key took under 2 ms and the program had used 17 MB.
