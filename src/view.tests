@@ -1,6 +1,8 @@
 // A Session runs the view with no terminal.
+import ./grid { Cell }
 import ./scenes { at }
 import ./village { Village }
+import ./villages
 
 type Sitting { app: App, session: ui.Session }
 
@@ -437,4 +439,64 @@ test "the side view shows a green hedge when the sledge's nose is against one" {
   expect sitting.app.game().haul.minutes == 51
     and sitting.app.game().haul.obstacle(:forward) == :wall
   expect sitting.wall_ahead("▚▚▚▚▚▚")?.color == :numbered(28)
+}
+
+// E stands for Enter. Each walk and run ends before the next key.
+fn Sitting.play(edit self, keys: Str) -> Text {
+  for key in keys.replace("E", "\r").chars {
+    _ = @press("{key}")
+    if @app.playback is not none { _ = @wait(3s) }
+    if @app.is_warning_unseen { _ = @wait(next_frame) }
+    while @app.game().haul.is_running() { _ = @wait(run_beat) }
+  }
+
+  @press("")
+}
+
+// Starts a village afresh, and plays these keys there.
+fn sitting_after(name: Str, keys: Str) -> Sitting {
+  app = App.of(villages.all.filter(village => village.name == name))
+  var sitting = Sitting { ..sit_down(), app }
+  _ = sitting.play("E{keys}")
+  sitting
+}
+
+fn Sitting.time_and_bell(self) -> (Int, Cell) {
+  (@app.game().haul.minutes, @app.game().haul.sledge.bell().cell)
+}
+
+test "U warns before it puts back a run that cracked the bell, or one that was caught" {
+  var sitting = sitting_after("High Tor", "ffzfEt1EEyt1yu")
+  held = copy sitting.app.game()
+  expect sitting.time_and_bell() == (50, at(9, 2)) and sitting.play("").contains("held by rope")
+  expect sitting.play("U").contains("It would run 1 cell and CRASH")
+  _ = sitting.play("n")
+  expect sitting.app.game() == held
+  expect sitting.play("Uy").contains("The bell has cracked")
+  expect sitting.time_and_bell() == (51, at(10, 1))
+  _ = sitting.play("uu")
+  expect sitting.time_and_bell() == (48, at(7, 3))
+  expect sitting.play("U").contains("It would run 1 cell and be caught.")
+  _ = sitting.play("y")
+  expect sitting.app.game() == held
+}
+
+test "U's warning says how far the sledge ran before it went aground" {
+  var sitting = sitting_after("High Tor", "EEEycfcyu")
+  expect sitting.time_and_bell() == (41, at(9, 3))
+  expect sitting.play("U").contains("It would run 2 cells and run aground.")
+  _ = sitting.play("y")
+  expect sitting.time_and_bell() == (42, at(11, 3))
+}
+
+test "U's warning is the same however much of the run was watched, and a start over has none" {
+  var sitting = sitting_after("Church Hill", "EEEt2fEEfEEEEct1c")
+  warned = sitting.play("")
+  expect warned.contains("It would run 5 cells and come to rest.")
+  _ = sitting.press("y")
+  for _ in 0..each(0..=5) { _ = sitting.wait(run_beat) }
+  expect sitting.play("uU") == warned
+  _ = sitting.play("y")
+  expect sitting.time_and_bell() == (65, at(10, 7))
+  expect not sitting.play("RuU").contains("Let it go?") and sitting.app.game().haul.minutes == 0
 }
