@@ -54,7 +54,8 @@ pub type App {
 
 // What a key may do to one village's game. Only y accepts a warning, and only once it's been shown
 // and while the help isn't hiding it. With no warning, no key sets the sledge running. Nor does any
-// leave it newly unheld, except that undo can go back to when it was aground and unheld.
+// leave it newly unheld or crack the bell, except that undo can go back to when it was aground and
+// unheld, or cracked before a start over.
 spec fn heeds_warning(before: Game, is_in_sight: Bool, key: Key, after: Game) -> Bool {
   if before.warning is some(warning) {
     if is_in_sight and key is :char('y') {
@@ -68,6 +69,7 @@ spec fn heeds_warning(before: Game, is_in_sight: Bool, key: Key, after: Game) ->
     is_undo = key is :char('u') | :backspace
     (terms.is_running(before.haul) or not terms.is_running(after.haul))
       and (terms.is_loose(before.haul) or not terms.is_loose(after.haul) or is_undo)
+      and (before.haul.is_cracked or not after.haul.is_cracked or is_undo)
   }
 }
 

@@ -190,6 +190,24 @@ pub fn undo_reverses_redo(before: Game) -> ProofOnly<Bool> {
   proof_only(identical(game, before))
 }
 
+// **Redo gives the warning that the action first had,** however much of the run was watched.
+pub fn redo_repeats_warning(warned: Game, beats: Size) -> ProofOnly<Bool> {
+  require warned.warning is some(warning) and not warning.is_for_redo
+
+  claim succeeds and result
+
+  var game = copy warned
+  game.confirm()
+  for _ in 0..beats { game.run() }
+  game.undo()
+  game.redo()
+  proof_only(
+    warned.warning is some(first)
+      and game.warning is some(again)
+      and forecast(again.after) == forecast(first.after)
+  )
+}
+
 pub type Stop = level | held | grounded | cracked
 
 pub data Forecast { cells: Int, stop: Stop }
