@@ -1,7 +1,7 @@
 # Notes
 
 ## Open questions
-- **Should U warn before it puts back a sledge that's running, or newly unheld?** The redo ticket has U put it straight back, but rule 4 excuses only undo. Decided that U warns there, and y then puts it back exactly. A run that had ended with the sledge held or on the level comes back with no warning, even if it hit a wall and cracked the bell.
+None.
 
 ## Rules that must always hold
 1. For every two cells that the sledge advances, the rollers beneath it advance exactly one.
@@ -17,6 +17,7 @@
 11. A refused errand changes nothing, and how fast I type never changes what an errand does.
 12. What U puts back is exactly what undo took away, minutes included.
 13. U never puts back anything from another village, or anything that I undid before doing something new.
+14. No key, U included, lets the sledge run without first warning me, and the warning comes true.
 
 ## Other rules
 - The player calls each heave, and the village waits between keys.
@@ -50,6 +51,8 @@
 - Anything new that u could take back forgets all that's waiting, even R at the very start, or the same action done again by hand. A refusal, a warning that's declined, the help and the menu forget nothing.
 - Each village keeps its own redo until the program ends.
 - With nothing to put back, U says "There's nothing to redo.", even during a run or once the haul is over.
+- U warns before it puts back an action that had a warning, however its run ended, and at no other time. It gives that same warning, however much of the run was watched.
+- A start over during a run takes the place of the action that let the sledge go, so u and U go between the start and the haul before that action, with no warning.
 - U's warning is answered like an ordinary action's. Its y is part of the U, so it forgets nothing. A run that was undone part way goes on from where it was.
 
 ### Errands

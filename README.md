@@ -29,7 +29,7 @@ Get the bell `▟▙` onto the `++` under the tower. The dots show where the sle
 
 f, c and t send you on errands. Each walks you through the job by the quickest way, and takes the minutes that it would by hand. You needn't watch, since any key finishes the walk. An errand that can't be finished is refused, one that would let the sledge go stops to warn you, and u takes back a whole one. `@●` is you with a log in your hands.
 
-If you press u once too often, U puts back what it took away, until you do something new. It warns you first if that would leave the sledge unheld on a slope.
+If you press u once too often, U puts back what it took away, until you do something new. If you were warned about that action, it gives you the same warning first.
 
 ## What's proved
 These hold on any map. The claims take their words, such as solid, downhill and held, from src/terms.stet, which reads the marks on the plan and doesn't call the game's rules. It shares only which cells of the track are the nose, the bell and the tail, and judges an errand by the game's own ordinary actions. Undo, redo and starting over put back a whole haul, so what's said here of moves and actions isn't about them.
@@ -38,9 +38,9 @@ These hold on any map. The claims take their words, such as solid, downhill and 
 - **Enough of them.** The sledge never moves on fewer than 2 rollers, or 3 with the bell over grass, or 4 over mud.
 - **Heaves.** Unless the sledge is running or the haul is over, the founder heaves exactly when the way is clear, every rope would still reach, and there are enough rollers before and after. His reason for refusing is true, and he only asks for a log if one would be enough. A refusal is dropped as soon as the haul changes.
 - **Slopes.** With enough rollers and nothing holding it, each beat of a run takes the sledge one cell the way that the slope pulls, or cracks the bell on a cart. It also cracks if it would have run on but for a wall. Only a wall, a wedge, an end-on log or a rope holds it, and then it stays. The bell never runs uphill, or away from a tree that it's tied to.
-- **The warning.** No key sets the sledge running or leaves it newly unheld on a slope, except y in answer to a warning. A warning only comes when the sledge would be unheld. The game makes sure by trying each action on a copy. Undo and redo each leave a gap:
-  - Undo doesn't warn when it goes back to a sledge that was aground and unheld. It never goes back to one that was running.
-  - Redo doesn't warn when it puts back a run that had ended held or on the level. So U can take away the last wedge or rope, and even crack the bell against a wall, without asking.
+- **The warning.** No key sets the sledge running, leaves it newly unheld on a slope or cracks the bell, except y in answer to a warning. An action's warning only comes when the sledge would be unheld. The game makes sure by trying each action on a copy.
+  - Redo warns just when the action that it puts back had a warning, and gives the same forecast, however much of the run you watched.
+  - Undo never warns. It can go back to a sledge that was aground and unheld, or to a bell that was cracked before you started over, but never to a sledge that was running.
 - **Answering it.** Only y accepts a warning, and n, q and Esc leave the haul as it was. No other key answers it, and nor does a timer, or a key that's pressed during an errand's walk or while the help is showing.
 - **Errands.** An errand leaves the haul exactly as a series of ordinary actions would, minutes included, and takes at most 300 minutes. It never moves the sledge, sets it running or takes away its last hold. None starts during a run or once the haul is over. A refused errand changes nothing, and one undo takes back a whole one. Watching the walk changes nothing in the game, and the next key does the same however much of it you've watched, until a warning has been shown.
 - **Redo.** Redo puts back exactly what the last undo took away, minutes and carts included, once you've said yes to any warning. That holds however many undos came before, and undo takes back a redo just as exactly. Any other key that changes the haul or leaves something to undo forgets all that's waiting to be put back, and one that does neither forgets nothing. No key changes a village other than the chosen one, and redo never brings in another village's map.
@@ -55,7 +55,7 @@ The proofs begin at a key that has been read, and end at the game's state. They 
 - That an errand does its job: which log, cell and steps it chooses, which trees are numbered, which action it warns about, and when and why it's refused. Errands are also compared with a slow model in random play.
 - That every step of a walk is shown within three seconds, and that its warning can be answered once it's been drawn, and no sooner.
 - That the timer keeps beating during a run, and that a run ends. Between slopes that faced each other it could rock for ever, and working out the warning would hang the game. No village has any.
-- The screen: that a warning is shown, that an action's forecast comes true (U's counts only from the haul that it would put back), that the arrows and the dots point the right way, that U says when there's nothing to redo, and that the side view's walls are where the sledge stops and look as they should.
+- The screen: that a warning is shown, that its forecast comes true, that the arrows and the dots point the right way, that U says when there's nothing to redo, and that the side view's walls are where the sledge stops and look as they should.
 - Steering, the angle of a log that's laid or freed, and which side the player steps to.
 - When the carts move, wait and turn, and where they knock a log. Each move is proved to be one cell along a road.
 - That undo goes all the way back, which is checked in random play. Undo and redo are also compared with a plain model there.

@@ -1,7 +1,7 @@
 // Which page is showing, and what each key does there.
 import extra/tui { Key }
 import ./errand { Errand, numbered_trees }
-import ./game { Game }
+import ./game { Change, Game }
 import ./grid { Cell }
 import ./haul { Action, Haul, Refusal }
 import ./playback { Playback }
@@ -76,18 +76,20 @@ spec fn heeds_warning(before: Game, is_in_sight: Bool, key: Key, after: Game) ->
 // What a key may do to the hauls that are waiting to be put back. Only undo adds one, which is the
 // haul that it took away, and only redo takes one. Any other key forgets them all if it changes the
 // haul or leaves something to undo, and otherwise forgets nothing. A y counts as a redo only if it
-// answers U's own warning.
+// answers U's own warning. A new change keeps the warning that was accepted for it, and no other.
 spec fn tends_redo(before: Game, key: Key, after: Game) -> Bool {
   is_redo = if before.warning is some(warning) { warning.is_for_redo } else { key is :char('U') }
   if after.warning is some(raised) and raised.is_for_redo != is_redo { return false }
   if identical(after.haul, before.haul) and identical(after.past, before.past) {
     identical(after.undone, before.undone)
   } else if key is :char('u') | :backspace {
-    identical(after.undone, before.undone + [before.haul])
+    before.past.last() is some(last)
+      and identical(after.undone, before.undone + [Change { ..last, haul: before.haul }])
   } else if is_redo {
-    identical(after.undone + [after.haul], before.undone)
+    after.past.last() is some(last)
+      and identical(after.undone + [Change { ..last, haul: after.haul }], before.undone)
   } else {
-    after.undone.is_empty()
+    after.undone.is_empty() and after.past.last()?.warned_of == before.warning?.forecast
   }
 }
 

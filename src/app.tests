@@ -1,4 +1,4 @@
-import ./game { Forecast, forecast }
+import ./game { Forecast }
 import ./scenes { at, haul_on, play }
 
 // Every action can be done here, and each has its own result.
@@ -57,7 +57,7 @@ fn App.time_and_place(self) -> (Int, Cell) { (@game().haul.minutes, @game().haul
 
 fn App.has_log(self, x: Int, y: Int) -> Bool { @game().haul.log_at(at(x, y)) is not none }
 
-fn App.foreseen(self) -> Forecast? { forecast(try @game().warning?.after) }
+fn App.foreseen(self) -> Forecast? { @game().warning?.forecast }
 
 test "f fetches until no log is spare, and each u takes back a whole errand" {
   var app = app_after("Foundry Green", "f")

@@ -2,7 +2,7 @@
 // its own way by the marks on the plan, and can only ask the game for ordinary actions.
 import random
 import ./errand { Errand }
-import ./game { Game }
+import ./game { Change, Game }
 import ./grid { Cell, Side }
 import ./haul { Action, Haul }
 import ./scenes { actions }
@@ -143,7 +143,7 @@ fn compare(edit game: Game, errand: Errand) -> Outcome {
   } else {
     undone.undo()
     expect undone.haul == before.haul and undone.past == before.past and undone.warning is none
-    expect undone.undone == [game.haul]
+    expect undone.undone == [Change { haul: game.haul }]
   }
 
   if game.warning is none { :done } else { :warned }

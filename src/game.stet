@@ -6,33 +6,48 @@ import ./terms
 import ./village { Village }
 
 // `after` is what the haul will become if the player answers yes.
-pub data Warning { after: Haul, is_for_redo: Bool = false }
+pub data Warning { after: Haul, forecast: Forecast, is_for_redo: Bool = false }
+
+// An action, an errand or a start over. `haul` is where undoing or redoing it leads. It keeps the
+// forecast of any warning that it had, since a haul doesn't show how far the sledge has run.
+pub data Change { haul: Haul, warned_of: Forecast? = none }
 
 pub type Game {
   pub readonly haul: Haul,
   pub readonly warning: Warning? = none,
-  // The haul before each action or errand that was done.
-  pub readonly past: List<Haul> = [],
-  // The haul before each undo that can still be put back.
-  pub readonly undone: List<Haul> = [],
+  // Each change that was made, with the haul before it.
+  pub readonly past: List<Change> = [],
+  // Each change that can still be put back, with the haul as undo found it.
+  pub readonly undone: List<Change> = [],
 }
   // Nothing moves while a warning waits, and undo never sets the sledge running.
   claim if @warning is not none { not terms.is_running(@haul) }
-  claim every before in @past { not terms.is_running(before) }
+  claim every change in @past { not terms.is_running(change.haul) }
 
   // A run is always the latest thing that was done, so there's nothing to put back after one.
   claim if terms.is_running(@haul) { @undone.is_empty() }
-  claim every i in 1..@undone.size { not terms.is_running(@undone[i]) }
+  claim every i in 1..@undone.size { not terms.is_running(@undone[i].haul) }
 
-  // A redo's warning is about the very haul that it would put back.
+  // **Every change that let the sledge go has a warning to give again.**
+  claim every i in 0..@past.size {
+    @past[i].warned_of is not none
+      or terms.is_harmless(@past[i].haul, @past.get(i + 1)?.haul else @haul)
+  }
+
+  claim every i in 0..@undone.size {
+    @undone[i].warned_of is not none
+      or terms.is_harmless(@undone.get(i + 1)?.haul else @haul, @undone[i].haul)
+  }
+
+  // A redo's warning is about the very change that it would put back.
   claim if @warning is some(warning) and warning.is_for_redo {
-    identical(@undone.last(), some(warning.after))
+    identical(@undone.last(), some(Change { haul: warning.after, warned_of: warning.forecast }))
   }
 
   // **Nothing comes from another village.**
   claim every method { identical(@haul.village, (old @haul).village) }
-  claim every other in @past { identical(other.village, @haul.village) }
-  claim every other in @undone { identical(other.village, @haul.village) }
+  claim every other in @past { identical(other.haul.village, @haul.village) }
+  claim every other in @undone { identical(other.haul.village, @haul.village) }
   claim if @warning is some(warning) { identical(warning.after.village, @haul.village) }
 
 pub fn Game.of(haul: Haul) -> Game { Game { haul } }
@@ -59,7 +74,7 @@ pub fn Game.request(edit self, action: Action) {
 
   @warning = none
   after = @haul.after(action)
-  if after.is_released_since(@haul) { @warning = Warning { after } } else { @do_anew(after) }
+  if after.is_released_since(@haul) { @warning = warning_of(after) } else { @do_anew(after) }
 }
 
 // Does the whole errand at once, or all that comes before an action that needs a warning. Returns
@@ -75,22 +90,27 @@ pub fn Game.send_on(edit self, errand: Errand) -> List<Step> {
 
   // One undo takes it all back, and there are no false alarms.
   claim if succeeds {
-    identical(@past, if result.is_empty() { old @past } else { old @past + [old @haul] })
+    identical(
+      @past,
+      if result.is_empty() { old @past } else { old @past + [Change { haul: old @haul }] },
+    )
   }
 
   claim if succeeds and @warning is some(warning) { terms.is_loose(warning.after) }
 
   trip = plan(@haul, errand)
   if not trip.steps.is_empty() { @do_anew(trip.end) }
-  @warning = trip.warning.map(after => Warning { after })
+  @warning = trip.warning.map(after => warning_of(after))
   trip.steps
 }
+
+fn warning_of(take after: Haul) -> Warning { Warning { forecast: forecast(after), after } }
 
 pub fn Game.confirm(edit self) {
   claim identical(@haul, (old @warning)?.after else old @haul) and @warning is none
 
   warning = @warning.take() else return
-  if warning.is_for_redo { @put_back() } else { @do_anew(warning.after) }
+  if warning.is_for_redo { @put_back() } else { @do_anew(warning.after, warning.forecast) }
 }
 
 pub fn Game.decline(edit self) {
@@ -111,57 +131,62 @@ pub fn Game.run(edit self) {
 
 // Takes back the last action or errand, along with any run that followed it.
 pub fn Game.undo(edit self) {
-  claim identical(@haul, (old @past).last() else old @haul) and @warning is none
+  claim identical(@haul, (old @past).last()?.haul else old @haul) and @warning is none
 
   @warning = none
-  if @past.pop() is some(before) { @undone.push(replace(edit @haul, before)) }
+  Change { haul, warned_of } = @past.pop() else return
+  @undone.push(Change { haul: replace(edit @haul, haul), warned_of })
 }
 
-// Puts back what undo last took away. That may be a sledge that was running or unheld, so it's
-// warned about as an action would be.
+// Puts back what undo last took away, or first repeats its warning if it had one.
 pub fn Game.redo(edit self) {
   claim fails == (old @undone).is_empty()
   claim if fails { identical(self, old self) }
   claim if succeeds {
-    identical(some(@warning?.after else @haul), (old @undone).last())
+    identical(some(@warning?.after else @haul), (old @undone).last()?.haul)
   }
 
-  // There are no false alarms.
-  claim if succeeds and @warning is some(warning) { terms.is_loose(warning.after) }
+  // It warns just when the player was warned, and of the same thing.
+  claim if succeeds { @warning?.forecast == (old @undone).last()?.warned_of }
 
-  after = @undone.last() else fail Refusal.nothing_to_redo
+  change = @undone.last() else fail Refusal.nothing_to_redo
   @warning = none
-  if after.is_released_since(@haul) {
-    @warning = Warning { after, is_for_redo: true }
+  if change.warned_of is some(first) {
+    @warning = Warning { after: change.haul, forecast: first, is_for_redo: true }
   } else {
     @put_back()
   }
 }
 
-// This can be undone too, unless the sledge is running.
+// This can be undone too. During a run, it takes the place of the action that let the sledge go.
 pub fn Game.start_over(edit self) {
   claim terms.downhill(@haul) is none and @warning is none
 
   @warning = none
   @undone.clear()
   before = replace(edit @haul, Haul.new(@haul.village.value))
-  if not before.is_running() { @past.push(before) }
+  if not before.is_running() {
+    @past.push(Change { haul: before })
+  } else if edit @past.last() is some(change) {
+    change.warned_of = none
+  }
 }
 
-fn Game.do_anew(edit self, take after: Haul) {
+fn Game.do_anew(edit self, take after: Haul, warned_of: Forecast? = none) {
   proved require not terms.is_running(@haul)
+  proved require warned_of is not none or terms.is_harmless(@haul, after)
   proved require identical(after.village, @haul.village)
 
   @warning = none
   @undone.clear()
-  @past.push(replace(edit @haul, after))
+  @past.push(Change { haul: replace(edit @haul, after), warned_of })
 }
 
 fn Game.put_back(edit self) {
   proved require @warning is none and not @undone.is_empty()
 
-  after = @undone.pop() else panic("there's something to put back")
-  @past.push(replace(edit @haul, after))
+  Change { haul, warned_of } = @undone.pop() else panic("there's something to put back")
+  @past.push(Change { haul: replace(edit @haul, haul), warned_of })
 }
 
 // **Redo puts back exactly what undo took away.** The whole game is as it was, with all else that
@@ -201,11 +226,7 @@ pub fn redo_repeats_warning(warned: Game, beats: Size) -> ProofOnly<Bool> {
   for _ in 0..beats { game.run() }
   game.undo()
   game.redo()
-  proof_only(
-    warned.warning is some(first)
-      and game.warning is some(again)
-      and forecast(again.after) == forecast(first.after)
-  )
+  proof_only(game.warning?.forecast == warned.warning?.forecast)
 }
 
 pub type Stop = level | held | grounded | cracked
@@ -213,7 +234,7 @@ pub type Stop = level | held | grounded | cracked
 pub data Forecast { cells: Int, stop: Stop }
 
 // How far the sledge would run from here, and why it would stop.
-pub fn forecast(haul: Haul) -> Forecast {
+fn forecast(haul: Haul) -> Forecast {
   var end = copy haul
   while end.is_running() { end.run() }
 

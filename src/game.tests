@@ -14,7 +14,7 @@ fn Game.play(edit self, letters: Str) {
   }
 }
 
-fn Game.foreseen(self) -> Forecast? { forecast(try @warning?.after) }
+fn Game.foreseen(self) -> Forecast? { @warning?.forecast }
 
 const roped_slope: List<Text> = ["T@......", ".B>>>>>."]
 
@@ -34,7 +34,7 @@ test "yes lets the sledge go, and undo brings it back" {
   game.confirm()
   game.run()
   expect game.haul.sledge.bell().cell == at(3, 1) and game.warning is none
-  ran = copy game.haul
+  ran = Change { haul: game.haul, warned_of: Forecast { cells: 3, stop: :grounded } }
   game.undo()
   expect game == Game { ..before, undone: [ran] }
 }
@@ -106,13 +106,15 @@ test "an undo with nothing to take back leaves nothing more to put back" {
   expect game == game_after(roped_slope, "E")
 }
 
-test "a run that had ended safely is put back whole, with no warning" {
+test "a run that had ended safely is warned of again, and then put back whole" {
   var game = game_after(["@.....", ".B>>.."], ">")
   game.confirm()
   while game.haul.is_running() { game.run() }
   ran = copy game
   game.undo()
   game.redo()
+  expect game.foreseen() == Forecast { cells: 2, stop: :level }
+  game.confirm()
   expect game == ran
 }
 
@@ -126,12 +128,22 @@ test "redo warns before it puts back a sledge that's running, or aground and unh
   held = copy game
   game.redo()
   expect game.haul == held.haul
-  expect game.foreseen() == Forecast { cells: 3 - cells_run, stop: :grounded }
+  expect game.foreseen() == Forecast { cells: 3, stop: :grounded }
   game.decline()
   expect game == held
   game.redo()
   game.confirm()
   expect game == let_go
+}
+
+test "a start over during a run is put back with no warning" {
+  var game = game_after(roped_slope, "r>r")
+  game.confirm()
+  game.run()
+  game.start_over()
+  game.undo()
+  game.redo()
+  expect game.warning is none and game.haul == haul_on(roped_slope)
 }
 
 // The sledge runs aground, the player takes a step, and both are undone.
@@ -147,7 +159,7 @@ fn runaway_undone() -> Game {
 
 test "yes to a redo's warning keeps what else is waiting" {
   var game = runaway_undone()
-  waiting = copy game.undone[0]
+  waiting = copy game.undone[0].haul
   game.redo()
   game.confirm()
   game.redo()

@@ -332,6 +332,9 @@ pub fn Haul.act(edit self, action: Action) {
     @minutes == old @minutes + terms.minutes_for(old self, action, self)
   }
 
+  // Only a run cracks the bell.
+  claim @is_cracked == old @is_cracked
+
   // A wedge or a rope only comes or goes by the player's hand, one at a time.
   claim if succeeds and action is :wedge {
     terms.is_toggled(old @wedges, @player, @wedges)

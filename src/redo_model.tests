@@ -3,7 +3,7 @@
 // u and U move back and forth along it.
 import random
 import ./app { App }
-import ./game { Forecast, forecast }
+import ./game { Forecast }
 import ./haul { Haul }
 import ./village { Village }
 
@@ -33,7 +33,7 @@ fn Timeline.add(edit self, haul: Haul, warning: Forecast? = none) {
 }
 
 fn shown_warning(app: App) -> Forecast? {
-  if app.shows_warning() { forecast(try app.game().warning?.after) } else { none }
+  if app.shows_warning() { app.game().warning?.forecast } else { none }
 }
 
 fn expect_warning_came_true(entry: Entry) {

@@ -292,6 +292,13 @@ pub spec fn is_running(haul: Haul) -> Bool {
   is_loose(haul) and has_enough_rollers(haul) and not is_over(haul)
 }
 
+// The sledge isn't running, hasn't lost its last hold, and hasn't cracked the bell.
+pub spec fn is_harmless(before: Haul, after: Haul) -> Bool {
+  not is_running(after)
+    and (is_loose(before) or not is_loose(after))
+    and (before.is_cracked or not after.is_cracked)
+}
+
 // The sledge has gone one cell the way that the slope pulled, or has cracked the bell on a cart.
 pub spec fn has_run(before: Haul, after: Haul) -> Bool {
   downhill(before) is some(way)
@@ -380,7 +387,5 @@ spec fn haul_at(steps: [Step], index: Int, end: Haul) -> Haul {
 
 // The sledge hasn't moved, isn't about to, and hasn't lost its last hold.
 pub spec fn is_left_safe(before: Haul, after: Haul) -> Bool {
-  after.sledge.track == before.sledge.track
-    and not is_running(after)
-    and (is_loose(before) or not is_loose(after))
+  after.sledge.track == before.sledge.track and is_harmless(before, after)
 }

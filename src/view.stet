@@ -2,7 +2,6 @@
 import extra/term_ui as ui
 import extra/tui { Style }
 import ./app { App, Visit }
-import ./game { forecast }
 import ./haul { Haul }
 import ./map_view
 import ./side_view
@@ -202,7 +201,7 @@ fn message(app: App) {
   if app.playback is not none {
     ui.label("On your way. You needn't wait to press the next key.", style: muted)
   } else if app.game().warning is some(warning) {
-    ui.label(words.warning(forecast(warning.after)), style: alarm)
+    ui.label(words.warning(warning.forecast), style: alarm)
     ui.label("Let it go?  y yes  n no", style: alarm)
   } else if app.refusal == :nothing_to_redo {
     // Unlike the other refusals, this isn't explained by a run or by the haul being over.

@@ -412,7 +412,7 @@ test "U warns before it sets the sledge running again, and holding it down doesn
   part_way = sitting.wait(run_beat)
   held = sitting.press("u")
   warned = sitting.press("U")
-  expect warned.contains("It would run 2 cells and run aground.")
+  expect warned.contains("It would run 3 cells and run aground.")
   expect sitting.press("UUu") == warned and sitting.wait(10s) == warned
   expect sitting.press("n") == held and sitting.press("Uy") == part_way
   expect sitting.watch().contains("1 under it")
