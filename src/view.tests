@@ -500,3 +500,59 @@ test "U's warning is the same however much of the run was watched, and a start o
   expect sitting.time_and_bell() == (65, at(10, 7))
   expect not sitting.play("RuU").contains("Let it go?") and sitting.app.game().haul.minutes == 0
 }
+
+fn Sitting.has_just_laid(self, minutes: Int, cell: Cell) -> Bool {
+  haul = @app.game().haul
+  haul.minutes == minutes and haul.player == cell and haul.log_at(cell) is not none
+}
+
+// Sends the player on an errand, and returns each cell that its walk shows them on.
+fn Sitting.cells_walked(edit self, key: Str) -> List<Cell> {
+  _ = @press(key)
+  var cells = List<Cell>()
+  while @app.playback?.beat() is some(beat) {
+    cells.push(@app.shown_haul().player)
+    _ = @wait(beat)
+  }
+
+  cells
+}
+
+test "f turns back from a cart that the sledge has shut in, and goes round" {
+  var sitting = sitting_after("Market Cross", "fzEEEfE")
+  before = copy sitting.app.game().haul
+  cells = sitting.cells_walked("f")
+  expect before.minutes == 31 and sitting.has_just_laid(60, at(11, 0))
+  expect cells.count(cell => cell == at(9, 0)) == 1 and not cells.has(at(10, 0))
+  _ = sitting.play("u")
+  expect sitting.app.game().haul == before
+}
+
+test "f doesn't wait for a cart that the player would be shutting in" {
+  (name, keys, start, end, cell) = each(
+    ("High Tor", "t1EEEfEEfEEEct1t2cEfEEfEfxEt1fxEEEEEfzEfzEEE", 199, 214, at(24, 10)),
+    ("Market Cross", "EEEfEEfffxEEEfEEfEEEE", 133, 144, at(21, 11)),
+  )
+
+  var sitting = sitting_after(name, keys)
+  expect sitting.app.game().haul.minutes == start
+  _ = sitting.play("f")
+  expect sitting.has_just_laid(end, cell)
+}
+
+test "f steps off the road for a cart on its dot, and enters that cell from another side" {
+  var sitting = sitting_after("Market Cross", "EEfEfEEfEfxEEE.EEfzEfff")
+  expect sitting.app.game().haul.minutes == 142
+  cells = sitting.cells_walked("f")
+  expect sitting.has_just_laid(153, at(19, 9)) and cells.last_items(2) == [at(19, 8), at(19, 9)]
+}
+
+test "f is refused whole when a cart is shut in on the only dot" {
+  var sitting = sitting_after("Market Cross", "EfzEEfzEfE")
+  before = copy sitting.app.game()
+  expect sitting.play("f").contains("A cart is shut in, and there's no way round it.")
+  expect sitting.app.game() == before
+  expect before.haul.minutes == 52
+    and before.haul.player == at(9, 1)
+    and not before.haul.is_carrying
+}
