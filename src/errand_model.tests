@@ -33,13 +33,17 @@ fn minutes_into(haul: Haul, cell: Cell) -> Int? {
   if mark is '#' | 'T' or haul.sledge.covers(cell) { none } else if mark == '~' { 2 } else { 1 }
 }
 
+// The steps that are ruled out, each from one cell into another.
+type Barred = List<(Cell, Cell)>
+
 // Spreads out from a cell a minute at a time.
-fn walk_minutes(haul: Haul, from: Cell, to: Cell) -> Int? {
+fn walk_minutes(haul: Haul, barred: Barred, from: Cell, to: Cell) -> Int? {
   var arrivals: List<(Int, Cell)> = [(0, from)], seen = Set.of([from]), now = 0
   while arrivals.any(arrival => arrival.0 >= now) {
     for (_, cell) in arrivals.filter(arrival => arrival.0 == now) {
       if cell == to { return now }
       for next in sides.map(side => cell.step(side)) {
+        if barred.has((cell, next)) { continue }
         minutes = minutes_into(haul, next) else continue
         if not seen.has(next) { arrivals.push((now + minutes, next)) }
         seen.add(next)
@@ -52,22 +56,23 @@ fn walk_minutes(haul: Haul, from: Cell, to: Cell) -> Int? {
   none
 }
 
-fn minutes_through(haul: Haul, next: Cell, goal: Cell) -> Int? {
-  (try minutes_into(haul, next)) + (try walk_minutes(haul, next, goal))
+fn minutes_through(haul: Haul, barred: Barred, side: Side, goal: Cell) -> Int? {
+  next = haul.player.step(side)
+  if barred.has((haul.player, next)) { return none }
+  (try minutes_into(haul, next)) + (try walk_minutes(haul, barred, next, goal))
 }
 
 // An action, and whether it finishes the errand.
 type Move = (Action, Bool)
 
 // Makes the move on the nearest of these cells, or else goes toward it.
-fn at_nearest(haul: Haul, is_goal: fn(Cell) -> Bool, move: Move) -> Move? {
+fn at_nearest(haul: Haul, barred: Barred, is_goal: fn(Cell) -> Bool, move: Move) -> Move? {
   goals = cells_where(is_goal)
-  least = try goals.filter_map(cell => walk_minutes(haul, haul.player, cell)).min()
+  least = try goals.filter_map(cell => walk_minutes(haul, barred, haul.player, cell)).min()
   if least == 0 { return move }
-  goal = try goals.first_where(cell => walk_minutes(haul, haul.player, cell) == least)
-  side = try sides.first_where(side => minutes_through(haul, haul.player.step(side), goal) == least)
-  is_blocked = haul.carts.any(cart => cart.cell == haul.player.step(side))
-  (if is_blocked { :wait } else { :walk(side) }, false)
+  goal = try goals.first_where(cell => walk_minutes(haul, barred, haul.player, cell) == least)
+  side = try sides.first_where(side => minutes_through(haul, barred, side, goal) == least)
+  (:walk(side), false)
 }
 
 fn cell_below(haul: Haul) -> Cell? { haul.sledge.next_cell(try haul.downhill()) }
@@ -82,54 +87,83 @@ fn toward_sledge(haul: Haul, cell: Cell) -> Side? {
   sides.first_where(side => haul.sledge.covers(cell.step(side)))
 }
 
-fn next_move(haul: Haul, errand: Errand) -> Move? {
+fn next_move(haul: Haul, barred: Barred, errand: Errand) -> Move? {
   match errand {
     :fetch if not haul.is_carrying =>
-      at_nearest(haul, cell => is_spare(haul, cell), (:lift_or_lay, false))
+      at_nearest(haul, barred, cell => is_spare(haul, cell), (:lift_or_lay, false))
     :fetch if not haul.has_enough_rollers() => {
       if toward_sledge(haul, haul.player) is some(side) { return (:walk(side), true) }
-      at_nearest(haul, cell => toward_sledge(haul, cell) is not none, (:wait, false))
+      at_nearest(haul, barred, cell => toward_sledge(haul, cell) is not none, (:wait, false))
     }
     :fetch => {
       dot = try haul.course().first_where(dot => haul.log_at(dot.cell) is none)
-      at_nearest(haul, cell => cell == dot.cell, (:lift_or_lay, true))
+      at_nearest(haul, barred, cell => cell == dot.cell, (:lift_or_lay, true))
     }
     :chock => {
       below = try cell_below(haul)
       if haul.wedges.size == yard.wedges and not haul.wedges.has(below) {
-        return at_nearest(haul, cell => haul.wedges.has(cell), (:wedge, false))
+        return at_nearest(haul, barred, cell => haul.wedges.has(cell), (:wedge, false))
       }
 
       is_bare = haul.log_at(below) is none
       at_nearest(
         haul,
+        barred,
         cell => cell == below,
         (if is_bare { :wedge } else { :lift_or_lay }, is_bare),
       )
     }
-    :rope(tree) => at_nearest(haul, cell => cell.distance_squared(tree) is 1 | 2, (:rope, true))
+    :rope(tree) =>
+      at_nearest(haul, barred, cell => cell.distance_squared(tree) is 1 | 2, (:rope, true))
   }
 }
 
-// The game after doing the errand by hand, or none if it can't be finished.
-fn by_hand(start: Haul, errand: Errand) -> Game? {
-  var game = Game.of(start)
+// The minutes that a cart stays in this cell while the player waits, or none if it's over ten.
+fn minutes_blocked(start: Haul, cell: Cell) -> Int? {
+  var haul = copy start
+  for minutes in 0..=10 {
+    if haul.carts.all(cart => cart.cell != cell) { return minutes }
+    haul.act(:wait) catch _ { return none }
+  }
+
+  none
+}
+
+type Outcome = done | turned_aside | warned | shut_in | refused
+
+// Does the errand by hand, as far as it can be done.
+fn by_hand(edit game: Game, errand: Errand) -> Outcome {
+  deadline = game.haul.minutes + 300
+  var barred: Barred = []
   loop {
-    (action, is_last) = try next_move(game.haul, errand)
-    game.request(action) catch _ { return none }
-    if game.haul.minutes > start.minutes + 300 { return none }
-    if is_last or game.warning is not none { return game }
+    haul = game.haul
+    (action, is_last) = next_move(haul, barred, errand) else {
+      return if next_move(haul, [], errand) is none { :refused } else { :shut_in }
+    }
+
+    next = if action is :walk(side) { haul.player.step(side) } else { haul.player }
+    delay = minutes_blocked(haul, next) else {
+      barred.push((haul.player, next))
+      continue
+    }
+
+    game.request(if delay > 0 { :wait } else { action }) catch _ { return :refused }
+    if game.haul.minutes > deadline { return :refused }
+    if game.warning is not none { return :warned }
+    if is_last {
+      return if barred.is_empty() { :done } else { :turned_aside }
+    }
   }
 }
-
-type Outcome = done | warned | refused
 
 fn compare(edit game: Game, errand: Errand) -> Outcome {
   before = copy game
-  model = by_hand(game.haul, errand) else {
+  var model = Game.of(game.haul)
+  outcome = by_hand(edit model, errand)
+  if outcome is :shut_in | :refused {
     expect game.send_on(errand) fails _
     expect game == before
-    return :refused
+    return outcome
   }
 
   _ = game.send_on(errand)
@@ -146,7 +180,7 @@ fn compare(edit game: Game, errand: Errand) -> Outcome {
     expect undone.undone == [Change { haul: game.haul }]
   }
 
-  if game.warning is none { :done } else { :warned }
+  outcome
 }
 
 // Returns each errand that was tried, and what came of it.
@@ -173,10 +207,12 @@ fn wander(seed: u64) -> List<(Errand, Outcome)> {
 
 test "an errand does just what the model does by hand" (seed: u64) { _ = wander(seed) }
 
-test "random play sees each kind of errand done, warned about and refused" {
+test "random play sees each kind of errand done, warned about and refused, and carts shut in" {
   var tried = Set<(Errand, Outcome)>()
   for seed in 0..40 { tried.extend(wander(u64(seed))) }
   for errand in [Errand.fetch, Errand.chock, Errand.rope(Cell { x: 2, y: 0 })] {
-    for outcome in Outcome.all { expect tried.has((errand, outcome)) }
+    for outcome in [Outcome.done, :warned, :refused] { expect tried.has((errand, outcome)) }
   }
+
+  expect tried.has((:fetch, :turned_aside)) and tried.has((:fetch, :shut_in))
 }
