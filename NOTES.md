@@ -18,6 +18,7 @@ None.
 12. What U puts back is exactly what undo took away, minutes included.
 13. U never puts back anything from another village, or anything that I undid before doing something new.
 14. No key, U included, lets the sledge run without first warning me, and the warning comes true.
+15. No errand waits for a cart that isn't going to leave.
 
 ## Other rules
 - The player calls each heave, and the village waits between keys.
@@ -60,8 +61,10 @@ None.
 - A log is spare unless it's on the dots or holds the sledge. It holds if it lies end on just downhill, even when a rope holds too.
 - c goes to the cell just downhill of the sledge, and pulls the wedge that's there. Otherwise it sets one, first pulling the nearest if none is spare, and lifting any log in the way. That log stays in the player's hands.
 - t numbers the trees within a rope's reach of the bell, in reading order, from 1 to 9. No village has more in reach at once. A tree's digit goes to the nearest of its eight neighbors where r would take that tree and no other, to tie or untie. Any other key only cancels, even ?, q or U.
-- Nearest means fewest minutes' walk, mud included, ignoring carts. Ties go to the northmost, then the westmost. Between equally quick steps the order is north, east, south, west, and if a cart is in that cell the player waits a minute. All of it is chosen afresh before each action.
-- An errand that can't be finished is refused whole, with the first reason that it meets: no spare log, bare dot, pull, wedge, rope, tree in reach or way there, hands too full to lift a log, or over 300 minutes needed. An action that it stops to warn about doesn't count toward those. None starts during a run, or once the haul is over.
+- Nearest means fewest minutes' walk, mud included, ignoring carts. Ties go to the northmost, then the westmost. Between equally quick steps the order is north, east, south, west. All of it is chosen afresh before each action.
+- If a cart is in the next cell, the player waits a minute, but only if that cell would come free within ten minutes of waiting there. It doesn't count if the sledge would start to run before then.
+- Otherwise that one step, from the player's cell into that one, is ruled out for the rest of the errand, and nearest and quickest are chosen without it. If such steps are all that's in the way, the errand is refused: "A cart is shut in, and there's no way round it."
+- An errand that can't be finished is refused whole, with the first reason that it meets: no spare log, bare dot, pull, wedge, rope, tree in reach or way there, a cart shut in, hands too full to lift a log, or over 300 minutes needed. An action that it stops to warn about doesn't count toward those. None starts during a run, or once the haul is over.
 - An errand ends just before an action that needs a warning. y does that action alone, and n leaves the player there. One u takes back a whole errand, and a y is undone separately.
 - An errand's warning has been shown once it's been drawn, so neither the key that cuts the walk short nor any that arrive with it can answer. An ordinary action's warning takes a y that's typed ahead.
 - The walk is shown step by step, within three seconds. A key finishes it at once, and then acts as usual.

@@ -27,7 +27,7 @@ It needs a terminal of at least 80 by 24, and looks best in 256 colors. Nothing 
 
 Get the bell `▟▙` onto the `++` under the tower. The dots show where the sledge will go, and the picture below the map shows its rollers. To begin, open Foundry Green and press Enter three times. Then press f to fetch a log, and heave again.
 
-f, c and t send you on errands. Each walks you through the job by the quickest way, and takes the minutes that it would by hand. You needn't watch, since any key finishes the walk. An errand that can't be finished is refused, one that would let the sledge go stops to warn you, and u takes back a whole one. `@●` is you with a log in your hands.
+f, c and t send you on errands. Each walks you through the job by the quickest way, and takes the minutes that it would by hand. It waits for a cart that will leave within ten minutes, and goes round any other. It only turns aside once it meets such a cart, so going by hand can be quicker. You needn't watch, since any key finishes the walk. An errand that can't be finished is refused, one that would let the sledge go stops to warn you, and u takes back a whole one. `@●` is you with a log in your hands.
 
 If you press u once too often, U puts back what it took away, until you do something new. If you were warned about that action, it gives you the same warning first.
 
@@ -52,7 +52,7 @@ The proofs begin at a key that has been read, and end at the game's state. They 
 
 ## What's only tested
 - Which action each key asks for, including that U asks for a redo, and that actions other than a heave are allowed when they should be, or refused for the right reason.
-- That an errand does its job: which log, cell and steps it chooses, which trees are numbered, which action it warns about, and when and why it's refused. Errands are also compared with a slow model in random play.
+- That an errand does its job: which log, cell and steps it chooses, that it only waits for a cart that's going to leave, which trees are numbered, which action it warns about, and when and why it's refused. Errands are also compared with a slow model in random play.
 - That every step of a walk is shown within three seconds, and that its warning can be answered once it's been drawn, and no sooner.
 - That the timer keeps beating during a run, and that a run ends. Between slopes that faced each other it could rock for ever, and working out the warning would hang the game. No village has any.
 - The screen: that a warning is shown, that its forecast comes true, that the arrows and the dots point the right way, that U says when there's nothing to redo, and that the side view's walls are where the sledge stops and look as they should.

@@ -1,11 +1,12 @@
 // Errands: jobs that the player chooses with one key, worked out as a series of ordinary actions.
 import ./grid { Cell }
 import ./haul { Action, Haul, Refusal }
-import ./route
+import ./route { RuledOut }
 import ./sledge { length }
 import ./terms
 
 const max_minutes = 300
+const max_wait_minutes = 10
 
 pub type Errand = fetch | chock | rope(tree: Cell)
 
@@ -35,16 +36,22 @@ pub fn plan(start: Haul, errand: Errand) -> Trip {
   claim if terms.is_over(start) or terms.is_running(start) { fails }
 
   start.check_in_play()
-  var steps = List<Step>(), end = copy start
+  var steps = List<Step>(), end = copy start, ruled_out: RuledOut = Set()
   loop {
     invariant terms.is_done_by_hand(start, steps, end) and terms.is_left_safe(start, end)
     invariant end.minutes <= start.minutes + max_minutes
     invariant identical(end.village, start.village)
 
     // The task is chosen afresh each time, since carts knock logs about.
-    task = next_task(end, errand)
+    task = next_task(end, errand, ruled_out)
     has_arrived = end.player == task.cell
-    action = if has_arrived { task.action } else { step_toward(end, task.cell) }
+    next_action = if has_arrived {
+      task.action
+    } else {
+      step_toward(end, task.cell, edit ruled_out)
+    }
+
+    action = next_action else continue
     after = end.after(action)
     if after.is_released_since(end) { return Trip { steps, end, warning: after } }
     if after.minutes - start.minutes > max_minutes { fail Refusal.too_long }
@@ -61,22 +68,41 @@ pub fn numbered_trees(haul: Haul) -> List<Cell> {
   trees.first_items(9)
 }
 
-fn step_toward(haul: Haul, goal: Cell) -> Action {
-  side = route.first_step(haul, goal)
-  if haul.has_cart(haul.player.step(side)) { :wait } else { :walk(side) }
+// Returns none, and rules the step out, if it's into a cart that isn't worth waiting for.
+fn step_toward(haul: Haul, goal: Cell, edit ruled_out: RuledOut) -> Action? {
+  side = route.first_step(haul, goal, ruled_out)
+  next = haul.player.step(side)
+  if not haul.has_cart(next) { return :walk(side) }
+  if comes_free(haul, next) { return :wait }
+  ruled_out.add((haul.player, next))
+  none
 }
 
-fn nearest(haul: Haul, cells: [Cell]) -> Cell {
-  route.nearest(haul, cells) else fail Refusal.no_way_there
+// The wait is tried on a copy, since the player may be the very thing that shuts the cart in.
+fn comes_free(haul: Haul, cell: Cell) -> Bool {
+  var later = copy haul
+  for _ in 0..max_wait_minutes {
+    // A cart can knock away the log that holds the sledge, and there's no waiting during a run.
+    if later.is_running() { return false }
+    later.act(:wait)
+    if not later.has_cart(cell) { return true }
+  }
+
+  false
 }
 
-fn next_task(haul: Haul, errand: Errand) -> Task {
+fn nearest(haul: Haul, cells: [Cell], ruled_out: RuledOut) -> Cell {
+  if route.nearest(haul, cells, ruled_out) is some(cell) { return cell }
+  fail if route.nearest(haul, cells) is none { Refusal.no_way_there } else { Refusal.cart_shut_in }
+}
+
+fn next_task(haul: Haul, errand: Errand, ruled_out: RuledOut) -> Task {
   match errand {
-    :fetch if not haul.is_carrying => lift_spare_log(haul)
-    :fetch if haul.has_enough_rollers() => lay_on_bare_dot(haul)
-    :fetch => jack_up(haul)
-    :chock => chock(haul)
-    :rope(tree) => tie_or_untie(haul, tree)
+    :fetch if not haul.is_carrying => lift_spare_log(haul, ruled_out)
+    :fetch if haul.has_enough_rollers() => lay_on_bare_dot(haul, ruled_out)
+    :fetch => jack_up(haul, ruled_out)
+    :chock => chock(haul, ruled_out)
+    :rope(tree) => tie_or_untie(haul, tree, ruled_out)
   }
 }
 
@@ -88,35 +114,36 @@ fn holding_log(haul: Haul) -> Cell? {
   if haul.obstacle(way) == :log_end_on { haul.sledge.next_cell(way) } else { none }
 }
 
-fn lift_spare_log(haul: Haul) -> Task {
+fn lift_spare_log(haul: Haul, ruled_out: RuledOut) -> Task {
   (dotted, holding) = (dots(haul), holding_log(haul))
   spare = haul.logs.map(log => log.cell).filter(cell => not dotted.has(cell) and holding != cell)
   if spare.is_empty() { fail Refusal.no_spare_log }
-  Task { cell: nearest(haul, spare), action: :lift_or_lay }
+  Task { cell: nearest(haul, spare, ruled_out), action: :lift_or_lay }
 }
 
-fn lay_on_bare_dot(haul: Haul) -> Task {
+fn lay_on_bare_dot(haul: Haul, ruled_out: RuledOut) -> Task {
   dot = dots(haul).first_where(cell => haul.log_at(cell) is none) else fail Refusal.no_bare_dot
-  Task { cell: nearest(haul, [dot]), action: :lift_or_lay, is_last: true }
+  Task { cell: nearest(haul, [dot], ruled_out), action: :lift_or_lay, is_last: true }
 }
 
-fn jack_up(haul: Haul) -> Task {
+fn jack_up(haul: Haul, ruled_out: RuledOut) -> Task {
   parts = haul.sledge.track.last_items(length)
-  cell = nearest(haul, parts.flat_map(part => route.sides.map(side => part.cell.step(side))))
+  beside = parts.flat_map(part => route.sides.map(side => part.cell.step(side)))
+  cell = nearest(haul, beside, ruled_out)
   inward = route.sides.first_where(side => haul.sledge.covers(cell.step(side)))
     else panic("the cell is beside the sledge")
   Task { cell, action: :walk(inward), is_last: true }
 }
 
-fn chock(haul: Haul) -> Task {
+fn chock(haul: Haul, ruled_out: RuledOut) -> Task {
   way = haul.downhill() else fail Refusal.no_pull
   below = haul.sledge.next_cell(way) else fail Refusal.no_way_there
   if not haul.wedges.has(below) and haul.spare_wedges() == 0 {
     if haul.wedges.is_empty() { fail Refusal.no_wedge_left }
-    return Task { cell: nearest(haul, haul.wedges), action: :wedge }
+    return Task { cell: nearest(haul, haul.wedges, ruled_out), action: :wedge }
   }
 
-  cell = nearest(haul, [below])
+  cell = nearest(haul, [below], ruled_out)
   if haul.log_at(cell) is none { return Task { cell, action: :wedge, is_last: true } }
 
   // Until the player gets there, a cart may still knock the log away.
@@ -124,8 +151,8 @@ fn chock(haul: Haul) -> Task {
   Task { cell, action: :lift_or_lay }
 }
 
-fn tie_or_untie(haul: Haul, tree: Cell) -> Task {
+fn tie_or_untie(haul: Haul, tree: Cell, ruled_out: RuledOut) -> Task {
   // From a cell between two trees, the action could take the other one.
   cells = tree.around().filter(cell => haul.tree_at_hand(cell) == tree)
-  Task { cell: nearest(haul, cells), action: :rope, is_last: true }
+  Task { cell: nearest(haul, cells, ruled_out), action: :rope, is_last: true }
 }

@@ -119,8 +119,42 @@ test "an errand may take 300 minutes, and no more" {
   expect plan(haul_on(["...@.{lane}o", ".B.."]), :fetch) fails :too_long
 }
 
-test "waiting for a cart that can't leave takes too long" {
-  expect plan(haul_on(["@oS..", ".B..."]), :fetch) fails :too_long
+test "the player waits ten minutes for a cart, and not eleven" {
+  // The last cart of this queue takes eleven minutes to move.
+  queue = haul_on([".B.", "#@#", "#EEEEEE=", "#.", "#T"])
+  expect plan(queue, :rope(at(1, 4))) fails :cart_shut_in
+  expect plan(queue.after(:wait), :rope(at(1, 4))).does("..........SSr")
+}
+
+test "a cart isn't waited for if the sledge would run first" {
+  // A second cart is on its way to knock aside the log that holds the sledge.
+  var rows: List<Text> = ["T@.o=.S.T", ".B>>=...."]
+  rows.grow_by(16, "....=")
+  rows.push("....S")
+  haul = haul_after(rows, "EEoESoxxN>")
+  var idle = copy haul
+  expect play(edit idle, "..........") fails :running
+  expect plan(haul, :rope(at(8, 0))).does("ESEEr")
+}
+
+test "each errand is refused if a cart that can't leave is on the only way there" {
+  errand: Errand = each(:fetch, :chock, :rope(at(5, 0)))
+  expect plan(haul_after(["T@oS.T", ".B>>>."], "r>"), errand) fails :cart_shut_in
+}
+
+test "each errand goes round a cart that can't leave, without waiting" {
+  (errand, letters): (Errand, Str) =
+    each((:fetch, "EoNEESSo"), (:chock, "ENEESSw"), (:rope(at(5, 1)), "ENEEr"))
+
+  var haul =
+    Haul.new(Village { name: "Test", wedges: 1, ropes: 2, plan: ["......", "T@oS.T", ".B>>>."] })
+  play(edit haul, "r>")
+  expect plan(haul, errand).does(letters)
+}
+
+test "a log that a cart cuts off gives way to the next nearest" {
+  expect plan(haul_on(["o....#o#", "....@.S#", ".B.....#"]), :fetch).steps
+    .any(step => step.before.player == at(0, 0))
 }
 
 test "no errand starts during a run, or once the haul is over" {

@@ -21,6 +21,20 @@ const yard = Village {
   ],
 }
 
+// The roads are short and busy, so that carts are often shut in.
+const market = Village {
+  name: "Market",
+  wedges: 2,
+  ropes: 1,
+  plan: [
+    "o.T.S.S.#S.o",
+    "@oo.=.=EE=.#",
+    ".B..=>=..=T.",
+    ".o~EE=E=.S#.",
+    "#o..=.=.o=.o",
+  ],
+}
+
 const sides: [Side; 4] = [:north, :east, :south, :west]
 
 // In reading order.
@@ -29,7 +43,7 @@ fn cells_where(is_wanted: fn(Cell) -> Bool) -> List<Cell> {
 }
 
 fn minutes_into(haul: Haul, cell: Cell) -> Int? {
-  mark = try yard.plan.get(cell.y)?.get(cell.x)
+  mark = try haul.village.plan.get(cell.y)?.get(cell.x)
   if mark is '#' | 'T' or haul.sledge.covers(cell) { none } else if mark == '~' { 2 } else { 1 }
 }
 
@@ -101,7 +115,7 @@ fn next_move(haul: Haul, barred: Barred, errand: Errand) -> Move? {
     }
     :chock => {
       below = try cell_below(haul)
-      if haul.wedges.size == yard.wedges and not haul.wedges.has(below) {
+      if haul.wedges.size == haul.village.wedges and not haul.wedges.has(below) {
         return at_nearest(haul, barred, cell => haul.wedges.has(cell), (:wedge, false))
       }
 
@@ -161,9 +175,12 @@ fn compare(edit game: Game, errand: Errand) -> Outcome {
   var model = Game.of(game.haul)
   outcome = by_hand(edit model, errand)
   if outcome is :shut_in | :refused {
-    expect game.send_on(errand) fails _
-    expect game == before
-    return outcome
+    _ = game.send_on(errand) catch reason {
+      expect game == before and (reason is :cart_shut_in) == (outcome is :shut_in)
+      return outcome
+    }
+
+    panic("the errand wasn't refused")
   }
 
   _ = game.send_on(errand)
@@ -184,11 +201,11 @@ fn compare(edit game: Game, errand: Errand) -> Outcome {
 }
 
 // Returns each errand that was tried, and what came of it.
-fn wander(seed: u64) -> List<(Errand, Outcome)> {
+fn wander(village: Village, seed: u64) -> List<(Errand, Outcome)> {
   errands = [Errand.fetch, Errand.fetch, Errand.chock, Errand.chock]
-    + yard.cells_marked('T').map(tree => Errand.rope(tree))
+    + village.cells_marked('T').map(tree => Errand.rope(tree))
   moves = actions("NSEEWooxzw>>>>>><")
-  var rng = random.new(seed), game = Game.new(yard), tried = List<(Errand, Outcome)>()
+  var rng = random.new(seed), game = Game.new(village), tried = List<(Errand, Outcome)>()
   for _ in 0..80 {
     if rng.below(3) == 0 {
       errand = errands[rng.below(errands.size)]
@@ -205,14 +222,20 @@ fn wander(seed: u64) -> List<(Errand, Outcome)> {
   tried
 }
 
-test "an errand does just what the model does by hand" (seed: u64) { _ = wander(seed) }
+test "an errand does just what the model does by hand" (seed: u64) { _ = wander(yard, seed) }
 
-test "random play sees each kind of errand done, warned about and refused, and carts shut in" {
+test "it does so among carts that are shut in" (seed: u64) { _ = wander(market, seed) }
+
+test "random play sees each kind of errand done, warned about and refused" {
   var tried = Set<(Errand, Outcome)>()
-  for seed in 0..40 { tried.extend(wander(u64(seed))) }
+  for seed in 0..40 { tried.extend(wander(yard, u64(seed))) }
   for errand in [Errand.fetch, Errand.chock, Errand.rope(Cell { x: 2, y: 0 })] {
     for outcome in [Outcome.done, :warned, :refused] { expect tried.has((errand, outcome)) }
   }
+}
 
+test "random play sees errands turn aside for a cart, and find no way round one" {
+  var tried = Set<(Errand, Outcome)>()
+  for seed in 0..20 { tried.extend(wander(market, u64(seed))) }
   expect tried.has((:fetch, :turned_aside)) and tried.has((:fetch, :shut_in))
 }

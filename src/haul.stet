@@ -42,6 +42,7 @@ pub type Refusal =
   | no_pull
   | no_tree_in_reach
   | no_way_there
+  | cart_shut_in
   | hands_full
   | too_long
   | nothing_to_redo

@@ -21,6 +21,16 @@ test "a route ignores carts" {
   expect nearest(haul, [at(1, 1), at(2, 0)]) == at(2, 0) and first_step(haul, at(2, 0)) == :east
 }
 
+test "a step that's ruled out is avoided, but only in that direction and from that side" {
+  haul = haul_on(["@..", "...", ".B."])
+  outward = Set.of([(at(0, 0), at(1, 0))])
+  expect nearest(haul, [at(1, 0), at(1, 1)], outward) == at(1, 1)
+  expect nearest(haul, [at(1, 0)], outward) == at(1, 0)
+    and first_step(haul, at(1, 0), outward) == :south
+  expect first_step(haul, at(1, 1), Set.of([(at(1, 0), at(1, 1))])) == :south
+  expect first_step(haul, at(1, 1), Set.of([(at(1, 1), at(1, 0))])) == :east
+}
+
 test "between equally quick steps it's north, east, south and then west" {
   haul = haul_on(["...", ".@.", "...", ".B."])
   expect first_step(haul, each(at(0, 0), at(2, 0))) == :north

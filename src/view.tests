@@ -347,7 +347,8 @@ test "each reason for refusing an errand is shown whole" {
     (["@...", ".B.."], "f", "No log is spare."),
     (["@o..", ".B.#"], "f", "no bare dot"),
     (["@#o.", ".B.."], "f", "no way for you to get there"),
-    (["@oS.", ".B.."], "f", "over 300 minutes"),
+    (["@oS.", ".B.."], "f", "A cart is shut in, and there's no way round it."),
+    (["...@.{".".repeat(147)}o", ".B.."], "f", "over 300 minutes"),
     (["@...", ".B.."], "c", "Nothing pulls the sledge"),
     (["T@o...", ".B>>o."], "r\rl c", "your hands are full"),
     (["@...", ".B.."], "t", "No tree is within a rope's reach"),

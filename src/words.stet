@@ -62,6 +62,7 @@ pub table refusal(reason: Refusal) -> Str {
   :no_pull              => "Nothing pulls the sledge, so there's nowhere to chock it."
   :no_tree_in_reach     => "No tree is within a rope's reach of the bell."
   :no_way_there         => "There's no way for you to get there."
+  :cart_shut_in         => "A cart is shut in, and there's no way round it."
   :hands_full           => "A log lies where the wedge goes, and your hands are full. Lay yours down."
   :too_long             => "That errand would take over 300 minutes."
   :nothing_to_redo      => "There's nothing to redo."
