@@ -557,3 +557,15 @@ test "f is refused whole when a cart is shut in on the only dot" {
     and before.haul.player == at(9, 1)
     and not before.haul.is_carrying
 }
+
+test "f jacks the sledge up when it's told to, though every loose log is on the dots" {
+  var sitting = sitting_after("Church Hill", "EEEfEffft2EEft2y")
+  aground = copy sitting.app.game().haul
+  expect aground.minutes == 97 and aground.sledge.roller_count() == 1
+  expect sitting.play("").contains("Press f to fetch a log and jack it up")
+  expect sitting.play("f").contains("2 under it, 2 needed")
+  jacked = copy sitting.app.game().haul
+  expect jacked.minutes == 117 and jacked.player == at(12, 7)
+  expect jacked.logs == aground.logs.filter(log => log.cell != at(15, 7))
+  expect sitting.play("f").contains("No log is spare.")
+}
