@@ -91,10 +91,18 @@ fn at_nearest(haul: Haul, barred: Barred, is_goal: fn(Cell) -> Bool, move: Move)
 
 fn cell_below(haul: Haul) -> Cell? { haul.sledge.next_cell(try haul.downhill()) }
 
-fn is_spare(haul: Haul, cell: Cell) -> Bool {
+fn may_lift(haul: Haul, cell: Cell) -> Bool {
   is_holding =
     haul.downhill() is some(way) and haul.obstacle(way) == :log_end_on and cell_below(haul) == cell
-  haul.log_at(cell) is not none and not is_holding and haul.course().all(dot => dot.cell != cell)
+  haul.log_at(cell) is not none and not is_holding
+}
+
+fn is_off_dots(haul: Haul, cell: Cell) -> Bool { haul.course().all(dot => dot.cell != cell) }
+
+fn is_spare(haul: Haul, cell: Cell) -> Bool {
+  if not may_lift(haul, cell) { return false }
+  has_other = haul.logs.any(log => may_lift(haul, log.cell) and is_off_dots(haul, log.cell))
+  is_off_dots(haul, cell) or not haul.has_enough_rollers() and not has_other
 }
 
 fn toward_sledge(haul: Haul, cell: Cell) -> Side? {

@@ -5,8 +5,9 @@ import ./game { Game }
 import ./haul { Haul }
 import ./scenes { actions }
 import ./villages
+import ./words
 
-// Mostly heaves and fetches, so that the sledge gets well on its way. Says yes to every warning.
+// Mostly heaves and errands, so that the sledge gets well on its way. Says yes to every warning.
 fn wander(name: Str, seed: u64, look: fn(Haul)) {
   village = villages.all.first_where(village => village.name == name) else panic("it's a village")
   moves = actions(">>>>>>>>>>zx.<")
@@ -14,7 +15,9 @@ fn wander(name: Str, seed: u64, look: fn(Haul)) {
   for _ in 0..60 {
     look(game.haul)
     if rng.below(3) == 0 {
-      _ = game.send_on(if rng.below(4) == 0 { Errand.chock } else { Errand.fetch }) catch _ {}
+      errands = [Errand.fetch, Errand.fetch, Errand.fetch, Errand.chock]
+        + game.haul.trees_in_reach().map(tree => Errand.rope(tree))
+      _ = game.send_on(errands[rng.below(errands.size)]) catch _ {}
     } else {
       game.request(moves[rng.below(moves.size)]) catch _ {}
     }
@@ -48,4 +51,14 @@ fn expect_no_idle_wait(haul: Haul) {
 
 test "no errand waits for a cart that isn't going to leave" (seed: u64) {
   wander("Market Cross", seed, haul => expect_no_idle_wait(haul))
+}
+
+fn expect_fetch_as_advised(haul: Haul) {
+  if not words.advice(haul).contains("Press f") { return }
+  trip = plan(haul, :fetch)
+  expect trip.end.sledge.roller_count() == haul.sledge.roller_count() + 1
+}
+
+test "when the advice is to press f, f jacks the sledge up" (seed: u64) {
+  wander(each("Church Hill", "High Tor"), seed, haul => expect_fetch_as_advised(haul))
 }
