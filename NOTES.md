@@ -58,7 +58,7 @@ None.
 
 ### Errands
 - f lifts the nearest spare log, unless one is being carried, and lays it on the first dot without a log. If the sledge is aground, it jacks that one log under it instead, from the nearest cell beside it.
-- A log is spare unless it's on the dots or holds the sledge. It holds if it lies end on just downhill, even when a rope holds too.
+- A log is spare unless it's on the dots or holds the sledge. It holds if it lies end on just downhill, even when a rope holds too. While the sledge is aground and no other log is spare, those on the dots are spare too, but never one that holds it.
 - c goes to the cell just downhill of the sledge, and pulls the wedge that's there. Otherwise it sets one, first pulling the nearest if none is spare, and lifting any log in the way. That log stays in the player's hands.
 - t numbers the trees within a rope's reach of the bell, in reading order, from 1 to 9. No village has more in reach at once. A tree's digit goes to the nearest of its eight neighbors where r would take that tree and no other, to tie or untie. Any other key only cancels, even ?, q or U.
 - Nearest means fewest minutes' walk, mud included, ignoring carts. Ties go to the northmost, then the westmost. Between equally quick steps the order is north, east, south, west. All of it is chosen afresh before each action.

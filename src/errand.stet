@@ -116,7 +116,11 @@ fn holding_log(haul: Haul) -> Cell? {
 
 fn lift_spare_log(haul: Haul, ruled_out: RuledOut) -> Task {
   (dotted, holding) = (dots(haul), holding_log(haul))
-  spare = haul.logs.map(log => log.cell).filter(cell => not dotted.has(cell) and holding != cell)
+  free = haul.logs.map(log => log.cell).filter(cell => holding != cell)
+  off_dots = free.filter(cell => not dotted.has(cell))
+
+  // Logs on the dots are no use to a sledge that's aground.
+  spare = if off_dots.is_empty() and not haul.has_enough_rollers() { free } else { off_dots }
   if spare.is_empty() { fail Refusal.no_spare_log }
   Task { cell: nearest(haul, spare, ruled_out), action: :lift_or_lay }
 }

@@ -39,6 +39,31 @@ test "a sledge that's aground is jacked up, or warned about if it would run" {
   expect jacked.does("NWWWWSoE") and jacked.end.has_enough_rollers() and jacked.warning is none
 }
 
+test "a sledge that's aground takes the nearest log on the dots, but only if no other is spare" {
+  // It's tied once it has run aground, and a log that it dropped is carried round to the dots.
+  var haul = haul_after(["T@........", ".B>>>>>>>>"], ">")
+  play(edit haul, "rEESoNEEEEESo")
+  expect plan(haul, :fetch).end.logs.map(log => log.cell) == [at(8, 1)]
+  play(edit haul, "NWWWWWWWSoNEEEEEEEESo")
+  expect plan(haul, :fetch).does("oWWW")
+}
+
+test "a log that holds a sledge that's aground stays put, though the rest are on the dots" {
+  // It climbs on a rope, with each freed log carried round to the front, and is then let go.
+  var haul = haul_after([".........", ".B<<<<<<<", "......@T"], "r")
+  for _ in 0..2 {
+    play(edit haul, ">>")
+    haul = plan(haul, :fetch).end
+  }
+
+  play(edit haul, "r")
+  _ = run_out(edit haul)
+  play(edit haul, "oNWWWWWWSoxx")
+  expect haul.obstacle(:back) == :log_end_on and not haul.has_enough_rollers()
+  trip = plan(haul, :fetch)
+  expect trip.end.logs.map(log => log.cell) == [at(1, 1)] and trip.end.has_enough_rollers()
+}
+
 test "fetching is refused with no bare dot, or no way to a log or to the first bare dot" {
   expect plan(haul_on(["@o...", ".B.o#"]), :fetch) fails :no_bare_dot
   expect plan(haul_on([each("@#o..", "@o#.."), ".B..."]), :fetch) fails :no_way_there
