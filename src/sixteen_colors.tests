@@ -2,7 +2,9 @@
 import extra/tui { Color, Frame, Run, Style }
 import ./haul { Haul }
 import ./map_view
-import ./village { height, width }
+import ./scenes { haul_on, play }
+import ./side_view
+import ./village { Ground, height, width }
 import ./villages
 
 const hues: List<Color> = [:black, :red, :green, :yellow, :blue, :magenta, :cyan, :white]
@@ -37,4 +39,52 @@ test "in Crook Lane a hedge can be told from the grass, and a log shows which wa
   expect hedge.mark == '▚' and hedge.ink != hedge.paper
   expect (hedge.ink, hedge.paper) != (grass.ink, grass.paper)
   expect log.mark == '┃' and log.ink != log.paper
+}
+
+fn side_of(haul: Haul) -> Frame {
+  var frame = Frame.new((side_view.columns, side_view.rows))
+  side_view.draw(edit frame, haul)
+  frame
+}
+
+// The terminal's own background may be black or white.
+fn Look.is_lost(self) -> Bool {
+  if @paper is :usual { @ink is :black | :white } else { @ink == @paper }
+}
+
+// Only the texture of grass or a road may be lost.
+fn expect_marks_show(haul: Haul) {
+  for frame in [map_of(haul), side_of(haul)] {
+    for row in 0..frame.rows {
+      expect looks(frame, row).filter(look => look.is_lost() and look.mark is not ' ' | ',' | ':')
+        == []
+    }
+  }
+}
+
+test "every kind of ground or wall shows its mark, and so does a rope that passes over it" {
+  mark = Char(each(Ground.all).mark)
+  var haul = haul_on([".B.{mark}{mark}.T", ".....@."])
+  expect_marks_show(haul)
+  play(edit haul, "r")
+  expect map_of(haul).text().contains("∞∞∞∞")
+  expect_marks_show(haul)
+}
+
+test "a log or a wedge shows on any ground, and underfoot or in hand" {
+  mark = Char(each(Ground.all.filter(ground => not ground.is_solid)).mark)
+  var haul = haul_on(["...o@..", ".B.{mark}{mark}.."])
+  for letter in "WoSoxxxxEwN".chars {
+    play(edit haul, "{letter}")
+    expect_marks_show(haul)
+  }
+}
+
+test "every mark shows at the start of each village" {
+  expect_marks_show(Haul.new(villages.all[each(0..villages.all.size)]))
+}
+
+test "lanes don't share the houses' background" {
+  row = looks(map_of(haul_on([".#@", ".B."])), 0)
+  expect row[0].paper != row[2].paper
 }
