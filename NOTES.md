@@ -46,6 +46,7 @@ None.
 - In a window under 80 by 24 the game stands still, since a warning could be out of sight.
 - On the map a carried log hides what's underfoot, so the status shows that instead.
 - The side view gives the church, hedges, water and trees the shapes and colors that they have on the map. The map's edge is a hedge there, and a gap between two corners is a house's red wall.
+- In 16 colors every wall, log, wedge and rope, and the ++, shows its mark on a different color, on the map and in the side view. Bold or bright doesn't count as different. Lanes don't share the houses' background.
 
 ### Redo
 - U puts back the last action, whole errand or start over that undo took back, with no walk to watch. After several undos the latest comes first, and u takes back a U.

@@ -5,7 +5,7 @@ A terminal game. The new church bell weighs far too much to lift, so the founder
     stet build
     tmp/main
 
-It needs a terminal of at least 80 by 24, and looks best in 256 colors. Nothing is saved when you quit.
+It needs a terminal of at least 80 by 24, and looks best in 256 colors, though 16 will do. Nothing is saved when you quit.
 
 | Key | What it does |
 |-|-|
@@ -56,6 +56,7 @@ The proofs begin at a key that has been read, and end at the game's state. They 
 - That every step of a walk is shown within three seconds, and that its warning can be answered once it's been drawn, and no sooner.
 - That the timer keeps beating during a run, and that a run ends. Between slopes that faced each other it could rock for ever, and working out the warning would hang the game. No village has any.
 - The screen: that a warning is shown, that its forecast comes true, that the arrows and the dots point the right way, that U says when there's nothing to redo, and that the side view's walls are where the sledge stops and look as they should.
+- That in 16 colors every wall, log, wedge and rope, and the `++`, shows its mark on a different color.
 - Steering, the angle of a log that's laid or freed, and which side the player steps to.
 - When the carts move, wait and turn, and where they knock a log. Each move is proved to be one cell along a road.
 - That undo goes all the way back, which is checked in random play. Undo and redo are also compared with a plain model there.

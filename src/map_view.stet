@@ -5,7 +5,8 @@ import ./haul { Haul }
 import ./log { Angle }
 import ./village { Ground, Village, height, width }
 
-// Two columns of text, and their colors out of the terminal's 256.
+// Two columns of text, and their colors out of the terminal's 256. A terminal with only 16 shows
+// the nearest that it has, so the shades are chosen for ink and paper to differ even then.
 pub data Tile { text: Str, ink: u8, paper: u8 }
 
 pub fn Tile.style(self) -> Style {
@@ -13,20 +14,20 @@ pub fn Tile.style(self) -> Style {
 }
 
 pub table ground_tile(ground: Ground) -> Tile {
-  :lane        => Tile { text: "  ", ink: 95, paper: 180 }
+  :lane        => Tile { text: "  ", ink: 95, paper: 179 }
   :road        => Tile { text: "::", ink: 245, paper: 248 }
   :grass       => Tile { text: ", ", ink: 71, paper: 65 }
   :mud         => Tile { text: "~~", ink: 137, paper: 58 }
-  :tower_floor => Tile { text: "++", ink: 130, paper: 230 }
+  :tower_floor => Tile { text: "++", ink: 166, paper: 230 }
   :falls_east  => Tile { text: "> ", ink: 94, paper: 173 }
   :falls_south => Tile { text: "v ", ink: 94, paper: 173 }
   :falls_west  => Tile { text: "< ", ink: 94, paper: 173 }
   :falls_north => Tile { text: "^ ", ink: 94, paper: 173 }
-  :house       => Tile { text: "▒▒", ink: 131, paper: 88 }
+  :house       => Tile { text: "▒▒", ink: 130, paper: 88 }
   :church      => Tile { text: "▓▓", ink: 248, paper: 240 }
-  :hedge       => Tile { text: "▚▚", ink: 28, paper: 22 }
-  :water       => Tile { text: "≈≈", ink: 117, paper: 25 }
-  :tree        => Tile { text: "♣♣", ink: 120, paper: 22 }
+  :hedge       => Tile { text: "▚▚", ink: 28, paper: 234 }
+  :water       => Tile { text: "≈≈", ink: 117, paper: 26 }
+  :tree        => Tile { text: "♣♣", ink: 192, paper: 22 }
 }
 
 table arrow(heading: Heading) -> Str {
@@ -60,7 +61,7 @@ pub fn draw(edit frame: Frame, haul: Haul) {
   for tree in haul.ropes { draw_rope(edit frame, haul, tree) }
   for stretch in haul.course() { put_on_ground(edit frame, haul, stretch.cell, "·", 16) }
   for log in haul.logs {
-    put(edit frame, log.cell, Tile { text: "{log_text(log.angle)} ", ink: 230, paper: 94 })
+    put(edit frame, log.cell, Tile { text: "{log_text(log.angle)} ", ink: 231, paper: 95 })
   }
 
   for wedge in haul.wedges {
@@ -87,7 +88,10 @@ fn draw_rope(edit frame: Frame, haul: Haul, tree: Cell) {
   steps = max((bell.x - tree.x).abs(), (bell.y - tree.y).abs())
   for step in 1..steps {
     cell = Cell { x: between(tree.x, bell.x, step, steps), y: between(tree.y, bell.y, step, steps) }
-    put_on_ground(edit frame, haul, cell, "∞∞", 231)
+
+    // In 16 colors white is lost on pale ground, and this pale pink turns magenta.
+    is_pale = haul.village.ground(cell) is :lane | :road | :tower_floor
+    put_on_ground(edit frame, haul, cell, "∞∞", if is_pale { 225 } else { 231 })
   }
 
   put(edit frame, tree, Tile { text: "♣§", ink: 231, paper: 22 })

@@ -64,7 +64,7 @@ fn expect_marks_show(haul: Haul) {
 
 test "every kind of ground or wall shows its mark, and so does a rope that passes over it" {
   mark = Char(each(Ground.all).mark)
-  var haul = haul_on([".B.{mark}{mark}.T", ".....@."])
+  var haul = haul_on(["T{mark}{mark}.B.{mark}{mark}", "@"])
   expect_marks_show(haul)
   play(edit haul, "r")
   expect map_of(haul).text().contains("∞∞∞∞")
