@@ -38,7 +38,7 @@ These hold on any map. The claims take their words, such as solid, downhill and 
 - **Enough of them.** The sledge never moves on fewer than 2 rollers, or 3 with the bell over grass, or 4 over mud.
 - **Heaves.** Unless the sledge is running or the haul is over, the founder heaves exactly when the way is clear, every rope would still reach, and there are enough rollers before and after. His reason for refusing is true, and he only asks for a log if one would be enough. A refusal is dropped as soon as the haul changes.
 - **Slopes.** With enough rollers and nothing holding it, each beat of a run takes the sledge one cell the way that the slope pulls, or cracks the bell on a cart. It also cracks if it would have run on but for a wall. Only a wall, a wedge, an end-on log or a rope holds it, and then it stays. The bell never runs uphill, or away from a tree that it's tied to.
-- **The warning.** No key sets the sledge running, leaves it newly unheld on a slope or cracks the bell, except y in answer to a warning. An action's warning only comes when the sledge would be unheld. The game makes sure by trying each action on a copy.
+- **The warning.** Apart from undo, no key sets the sledge running, leaves it newly unheld on a slope or cracks the bell, except y in answer to a warning. An action's warning only comes when the sledge would be unheld. The game makes sure by trying each action on a copy.
   - Redo warns just when the action that it puts back had a warning, and gives the same forecast, however much of the run you watched.
   - Undo never warns. It can go back to a sledge that was aground and unheld, or to a bell that was cracked before you started over, but never to a sledge that was running.
 - **Answering it.** Only y accepts a warning, and n, q and Esc leave the haul as it was. No other key answers it, and nor does a timer, or a key that's pressed during an errand's walk or while the help is showing.
@@ -52,7 +52,7 @@ The proofs begin at a key that has been read, and end at the game's state. They 
 
 ## What's only tested
 - Which action each key asks for, including that U asks for a redo, and that actions other than a heave are allowed when they should be, or refused for the right reason.
-- That an errand does its job: which log, cell and steps it chooses, that it only waits for a cart that's going to leave, which trees are numbered, which action it warns about, and when and why it's refused. Errands are also compared with a slow model in random play.
+- That an errand does its job: which log, cell and steps it chooses, that it only waits for a cart that's going to leave, which trees are numbered, which action it warns about, and when and why it's refused. Errands are also compared with a slow model in random play, and f is tried there whenever the advice says to press it.
 - That every step of a walk is shown within three seconds, and that its warning can be answered once it's been drawn, and no sooner.
 - That the timer keeps beating during a run, and that a run ends. Between slopes that faced each other it could rock for ever, and working out the warning would hang the game. No village has any.
 - The screen: that a warning is shown, that its forecast comes true, that the arrows and the dots point the right way, that U says when there's nothing to redo, and that the side view's walls are where the sledge stops and look as they should.

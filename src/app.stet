@@ -76,7 +76,8 @@ spec fn heeds_warning(before: Game, is_in_sight: Bool, key: Key, after: Game) ->
 // What a key may do to the hauls that are waiting to be put back. Only undo adds one, which is the
 // haul that it took away, and only redo takes one. Any other key forgets them all if it changes the
 // haul or leaves something to undo, and otherwise forgets nothing. A y counts as a redo only if it
-// answers U's own warning. A new change keeps the warning that was accepted for it, and no other.
+// answers U's own warning. A new change keeps just the warning that was accepted for it, and leaves
+// the earlier changes alone.
 spec fn tends_redo(before: Game, key: Key, after: Game) -> Bool {
   is_redo = if before.warning is some(warning) { warning.is_for_redo } else { key is :char('U') }
   if after.warning is some(raised) and raised.is_for_redo != is_redo { return false }
@@ -89,7 +90,9 @@ spec fn tends_redo(before: Game, key: Key, after: Game) -> Bool {
     after.past.last() is some(last)
       and identical(after.undone + [Change { ..last, haul: after.haul }], before.undone)
   } else {
-    after.undone.is_empty() and after.past.last()?.warned_of == before.warning?.forecast
+    after.undone.is_empty()
+      and after.past.last()?.warned_of == before.warning?.forecast
+      and every i in 0..after.past.size - 1 { identical(some(after.past[i]), before.past.get(i)) }
   }
 }
 
@@ -172,6 +175,7 @@ pub fn App.run(edit self) {
 
   claim every i in 0..@visits.size {
     identical(@visits[i].game.undone, (old @visits)[i].game.undone)
+      and identical(@visits[i].game.past, (old @visits)[i].game.past)
   }
 
   // **It runs downhill unless held.** Each beat reaches the sledge of the village that's chosen.
