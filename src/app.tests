@@ -5,26 +5,26 @@ import ./scenes { at, haul_on, play }
 const plan: List<Text> = ["T....", ".@o..", ".....", ".B..."]
 
 test "each key does what README.md says" {
-  (keys, letters): (List<Key>, Str) = each(
-    ([:up], "N"),
-    ([:down], "S"),
-    ([:left], "W"),
-    ([:right], "E"),
-    ([:char('k')], "N"),
-    ([:char('j')], "S"),
-    ([:char('h')], "W"),
-    ([:char('l')], "E"),
-    ([:right, :char(' ')], "Eo"),
-    ([:right, :char('z')], "Ez"),
-    ([:right, :char('x')], "Ex"),
+  (keys, usual_keys): (List<Key>, Str) = each(
+    ([:up], "k"),
+    ([:down], "j"),
+    ([:left], "h"),
+    ([:right], "l"),
+    ([:char('k')], "k"),
+    ([:char('j')], "j"),
+    ([:char('h')], "h"),
+    ([:char('l')], "l"),
+    ([:right, :char(' ')], "l "),
+    ([:right, :char('z')], "lz"),
+    ([:right, :char('x')], "lx"),
     ([:char('w')], "w"),
     ([:char('r')], "r"),
     ([:char('.')], "."),
-    ([:enter], ">"),
-    ([:enter, :char('b')], "><"),
-    ([:enter, :up, :char('u')], ">"),
-    ([:enter, :up, :backspace], ">"),
-    ([:enter, :up, :char('u'), :char('U')], ">N"),
+    ([:enter], "E"),
+    ([:enter, :char('b')], "Eb"),
+    ([:enter, :up, :char('u')], "E"),
+    ([:enter, :up, :backspace], "E"),
+    ([:enter, :up, :char('u'), :char('U')], "Ek"),
     ([:enter, :up, :char('R')], ""),
     ([:char('y'), :char('n'), :tab], ""),
   )
@@ -32,7 +32,7 @@ test "each key does what README.md says" {
   var haul = haul_on(plan), app = App.of([haul.village.value])
   app.press(:enter)
   for key in keys { app.press(key) }
-  play(edit haul, letters)
+  play(edit haul, usual_keys)
   expect app.game().haul == haul and app.refusal is none and app.page is :haul
 }
 

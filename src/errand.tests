@@ -2,63 +2,63 @@ import ./scenes { actions, at, haul_on, play, run_out }
 import ./village { Village }
 
 // The haul after these actions, and any run that they start.
-fn haul_after(rows: List<Text>, letters: Str) -> Haul {
+fn haul_after(rows: List<Text>, keys: Str) -> Haul {
   var haul = haul_on(rows)
-  play(edit haul, letters)
+  play(edit haul, keys)
   _ = run_out(edit haul)
   haul
 }
 
-fn Trip.does(self, letters: Str) -> Bool { @steps.map(step => step.action) == actions(letters) }
+fn Trip.does(self, keys: Str) -> Bool { @steps.map(step => step.action) == actions(keys) }
 
 test "fetching passes over a log on the dots, and lays the spare one on the first bare dot" {
-  expect plan(haul_on(["o..@..", ".B.o.."]), :fetch).does("WWWoEEEESo")
+  expect plan(haul_on(["o..@..", ".B.o.."]), :fetch).does("hhh llllj ")
 }
 
 test "a log that's being carried is the one that's laid" {
-  expect plan(haul_after(["@oo..", ".B..."], "Eo"), :fetch).does("EESo")
+  expect plan(haul_after(["@oo..", ".B..."], "l "), :fetch).does("llj ")
 }
 
 test "an end-on log is spare on the level, and lifting it makes the dots" {
-  expect plan(haul_after(["...@.", ".B.o."], "Sxx"), :fetch).does("oo")
+  expect plan(haul_after(["...@.", ".B.o."], "jxx"), :fetch).does("  ")
 }
 
 test "a log that holds the sledge isn't spare, even if a rope holds it too" {
-  haul = haul_after(["T@....", ".B>>o>"], each("EEESxxN>", "rEEESxxN>"))
+  haul = haul_after(["T@....", ".B>>o>"], each("llljxxkE", "rllljxxkE"))
   expect plan(haul, :fetch) fails :no_spare_log
 }
 
 test "a sledge that's aground is jacked up, or warned about if it would run" {
-  stranded = haul_after(["@.......", ".B>>>>>>"], ">")
+  stranded = haul_after(["@.......", ".B>>>>>>"], "E")
   warned = plan(stranded, :fetch)
-  expect warned.does("ESoEE") and warned.warning == warned.end.after(:walk(:east))
+  expect warned.does("lj ll") and warned.warning == warned.end.after(:walk(:east))
 
   var wedged = copy stranded
-  play(edit wedged, "EEEEEEESw")
+  play(edit wedged, "llllllljw")
   jacked = plan(wedged, :fetch)
-  expect jacked.does("NWWWWSoE") and jacked.end.has_enough_rollers() and jacked.warning is none
+  expect jacked.does("khhhhj l") and jacked.end.has_enough_rollers() and jacked.warning is none
 }
 
 test "a sledge that's aground takes the nearest log on the dots, but only if no other is spare" {
   // It's tied once it has run aground, and a log that it dropped is carried round to the dots.
-  var haul = haul_after(["T@........", ".B>>>>>>>>"], ">")
-  play(edit haul, "rEESoNEEEEESo")
+  var haul = haul_after(["T@........", ".B>>>>>>>>"], "E")
+  play(edit haul, "rllj klllllj ")
   expect plan(haul, :fetch).end.logs.map(log => log.cell) == [at(8, 1)]
-  play(edit haul, "NWWWWWWWSoNEEEEEEEESo")
-  expect plan(haul, :fetch).does("oWWW")
+  play(edit haul, "khhhhhhhj kllllllllj ")
+  expect plan(haul, :fetch).does(" hhh")
 }
 
 test "a log that holds a sledge that's aground stays put, though the rest are on the dots" {
   // It climbs on a rope, with each freed log carried round to the front, and is then let go.
   var haul = haul_after([".........", ".B<<<<<<<", "......@T"], "r")
   for _ in 0..2 {
-    play(edit haul, ">>")
+    play(edit haul, "EE")
     haul = plan(haul, :fetch).end
   }
 
   play(edit haul, "r")
   _ = run_out(edit haul)
-  play(edit haul, "oNWWWWWWSoxx")
+  play(edit haul, " khhhhhhj xx")
   expect haul.obstacle(:back) == :log_end_on and not haul.has_enough_rollers()
   trip = plan(haul, :fetch)
   expect trip.end.logs.map(log => log.cell) == [at(1, 1)] and trip.end.has_enough_rollers()
@@ -70,35 +70,35 @@ test "fetching is refused with no bare dot, or no way to a log or to the first b
 }
 
 test "chocking sets a wedge on the downhill side, and pulls one that's there" {
-  expect plan(haul_after(["...@T", ".B<<."], "r>"), :chock).does("WWWSw")
+  expect plan(haul_after(["...@T", ".B<<."], "rE"), :chock).does("hhhjw")
 
-  set = plan(haul_after(["T@....", ".B>>>."], "r>"), :chock)
-  expect set.does("EEESw") and set.end.wedges == [at(4, 1)]
+  set = plan(haul_after(["T@....", ".B>>>."], "rE"), :chock)
+  expect set.does("llljw") and set.end.wedges == [at(4, 1)]
   pulled = plan(set.end, :chock)
   expect pulled.does("w") and pulled.end.wedges.is_empty()
 }
 
 test "chocking pulls the nearest wedge only if none is spare, and lifts a log in the way" {
-  expect plan(haul_after(["T@....", ".B>>o."], "r>wE"), :chock).does("EESow")
-  trip = plan(haul_after(["T@....", ".B>>o."], "r>wEEEEwW"), :chock)
-  expect trip.does("EwSWow") and trip.end.wedges == [at(1, 0), at(4, 1)] and trip.end.is_carrying
+  expect plan(haul_after(["T@....", ".B>>o."], "rEwl"), :chock).does("llj w")
+  trip = plan(haul_after(["T@....", ".B>>o."], "rEwllllwh"), :chock)
+  expect trip.does("lwjh w") and trip.end.wedges == [at(1, 0), at(4, 1)] and trip.end.is_carrying
 }
 
 test "chocking stops short of taking away the wedge or the log that's the last restraint" {
-  (row, letters, last): (Text, Str, Action) =
-    each((".B>>>.", "SwN>", :wedge), (".B>>o.", "SxxN>", :lift_or_lay))
+  (row, keys, last): (Text, Str, Action) =
+    each((".B>>>.", "jwkE", :wedge), (".B>>o.", "jxxkE", :lift_or_lay))
 
-  trip = plan(haul_after(["....@.", row], letters), :chock)
-  expect trip.does("S") and trip.warning == trip.end.after(last)
+  trip = plan(haul_after(["....@.", row], keys), :chock)
+  expect trip.does("j") and trip.warning == trip.end.after(last)
 }
 
 test "chocking is refused with no pull, no wedge, no way there or full hands" {
   expect plan(haul_on(["@...", ".B.."]), :chock) fails :no_pull
-  expect plan(haul_after(["T@...", ".B>>#"], "r>"), :chock) fails :no_way_there
-  expect plan(haul_after(["T@o...", ".B>>o."], "r>Eo"), :chock) fails :hands_full
+  expect plan(haul_after(["T@...", ".B>>#"], "rE"), :chock) fails :no_way_there
+  expect plan(haul_after(["T@o...", ".B>>o."], "rEl "), :chock) fails :hands_full
 
   var wedgeless = Haul.new(Village { name: "Test", ropes: 1, plan: ["T@...", ".B>>."] })
-  play(edit wedgeless, "r>")
+  play(edit wedgeless, "rE")
   expect plan(wedgeless, :chock) fails :no_wedge_left
 }
 
@@ -107,7 +107,7 @@ test "full hands don't matter if a cart knocks the log away first" {
   var rows: List<Text> = ["T@.o=.o", ".B>>=.."]
   rows.grow_by(12, "....=")
   rows.push("....S")
-  haul = haul_after(rows, "r>EEoESoEENo")
+  haul = haul_after(rows, "rEll lj llk ")
   expect haul.is_carrying and haul.log_at(at(4, 1)) is not none
   expect plan(haul, :chock).end.wedges == [at(4, 1)]
 }
@@ -121,7 +121,7 @@ test "the trees within a rope's reach are numbered in reading order" {
 test "a rope is tied from a tree's corner, and untied unless it's the last restraint" {
   errand = Errand.rope(at(4, 1))
   tied = plan(haul_on(["@....", ".B<.T"]), errand)
-  expect tied.does("EEEr") and tied.end.ropes == [at(4, 1)]
+  expect tied.does("lllr") and tied.end.ropes == [at(4, 1)]
   expect plan(tied.end, errand).end.ropes.is_empty()
   warned = plan(tied.end.after(:heave(:forward)), errand)
   expect warned.does("") and warned.warning == warned.end.after(:rope)
@@ -129,7 +129,7 @@ test "a rope is tied from a tree's corner, and untied unless it's the last restr
 
 test "between two trees, it's the chosen one that's tied or untied" {
   tied = plan(haul_on([".....", ".T@T.", ".....", ".B..."]), :rope(at(1, 1)))
-  expect tied.does("Sr") and tied.end.ropes == [at(1, 1)]
+  expect tied.does("jr") and tied.end.ropes == [at(1, 1)]
   expect plan(tied.end, :rope(at(3, 1))) fails :no_rope_left
 }
 
@@ -148,7 +148,7 @@ test "the player waits ten minutes for a cart, and not eleven" {
   // The last cart of this queue takes eleven minutes to move.
   queue = haul_on([".B.", "#@#", "#EEEEEE=", "#.", "#T"])
   expect plan(queue, :rope(at(1, 4))) fails :cart_shut_in
-  expect plan(queue.after(:wait), :rope(at(1, 4))).does("..........SSr")
+  expect plan(queue.after(:wait), :rope(at(1, 4))).does("..........jjr")
 }
 
 test "a cart isn't waited for if the sledge would run first" {
@@ -156,25 +156,25 @@ test "a cart isn't waited for if the sledge would run first" {
   var rows: List<Text> = ["T@.o=.S.T", ".B>>=...."]
   rows.grow_by(16, "....=")
   rows.push("....S")
-  haul = haul_after(rows, "EEoESoxxN>")
+  haul = haul_after(rows, "ll lj xxkE")
   var idle = copy haul
   expect play(edit idle, "..........") fails :running
-  expect plan(haul, :rope(at(8, 0))).does("ESEEr")
+  expect plan(haul, :rope(at(8, 0))).does("ljllr")
 }
 
 test "each errand is refused if a cart that can't leave is on the only way there" {
   errand: Errand = each(:fetch, :chock, :rope(at(5, 0)))
-  expect plan(haul_after(["T@oS.T", ".B>>>."], "r>"), errand) fails :cart_shut_in
+  expect plan(haul_after(["T@oS.T", ".B>>>."], "rE"), errand) fails :cart_shut_in
 }
 
 test "each errand goes round a cart that can't leave, without waiting" {
-  (errand, letters): (Errand, Str) =
-    each((:fetch, "EoNEESSo"), (:chock, "ENEESSw"), (:rope(at(5, 1)), "ENEEr"))
+  (errand, keys): (Errand, Str) =
+    each((:fetch, "l klljj "), (:chock, "lklljjw"), (:rope(at(5, 1)), "lkllr"))
 
   var haul =
     Haul.new(Village { name: "Test", wedges: 1, ropes: 2, plan: ["......", "T@oS.T", ".B>>>."] })
-  play(edit haul, "r>")
-  expect plan(haul, errand).does(letters)
+  play(edit haul, "rE")
+  expect plan(haul, errand).does(keys)
 }
 
 test "a log that a cart cuts off gives way to the next nearest" {
@@ -188,7 +188,7 @@ test "no errand starts during a run, or once the haul is over" {
   expect plan(running, errand) fails :running
   expect numbered_trees(running) fails :running
 
-  over = haul_after(["T@o...", each(".B>>>#", ".BX...")], ">")
+  over = haul_after(["T@o...", each(".B>>>#", ".BX...")], "E")
   expect plan(over, errand) fails :over
   expect numbered_trees(over) fails :over
 }

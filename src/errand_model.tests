@@ -212,7 +212,7 @@ fn compare(edit game: Game, errand: Errand) -> Outcome {
 fn wander(village: Village, seed: u64) -> List<(Errand, Outcome)> {
   errands = [Errand.fetch, Errand.fetch, Errand.chock, Errand.chock]
     + village.cells_marked('T').map(tree => Errand.rope(tree))
-  moves = actions("NSEEWooxzw>>>>>><")
+  moves = actions("kjllh  xzwEEEEEEb")
   var rng = random.new(seed), game = Game.new(village), tried = List<(Errand, Outcome)>()
   for _ in 0..80 {
     if rng.below(3) == 0 {

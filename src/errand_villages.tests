@@ -10,7 +10,7 @@ import ./words
 // Mostly heaves and errands, so that the sledge gets well on its way. Says yes to every warning.
 fn wander(name: Str, seed: u64, look: fn(Haul)) {
   village = villages.all.first_where(village => village.name == name) else panic("it's a village")
-  moves = actions(">>>>>>>>>>zx.<")
+  moves = actions("EEEEEEEEEEzx.b")
   var rng = random.new(seed), game = Game.new(village)
   for _ in 0..60 {
     look(game.haul)

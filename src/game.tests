@@ -1,14 +1,14 @@
 import ./scenes { actions, at, haul_on }
 
-fn game_after(plan: List<Text>, letters: Str) -> Game {
+fn game_after(plan: List<Text>, keys: Str) -> Game {
   var game = Game { haul: haul_on(plan) }
-  game.play(letters)
+  game.play(keys)
   game
 }
 
 // Only the last of these actions may bring a warning.
-fn Game.play(edit self, letters: Str) {
-  for action in actions(letters) {
+fn Game.play(edit self, keys: Str) {
+  for action in actions(keys) {
     expect @warning is none
     @request(action)
   }
@@ -19,7 +19,7 @@ fn Game.foreseen(self) -> Forecast? { @warning?.forecast }
 const roped_slope: List<Text> = ["T@......", ".B>>>>>."]
 
 test "untying the last rope brings a warning, and no leaves it tied" {
-  var game = game_after(roped_slope, "r>")
+  var game = game_after(roped_slope, "rE")
   before = copy game
   game.play("r")
   expect game.foreseen() == Forecast { cells: 3, stop: :grounded } and game.haul == before.haul
@@ -28,7 +28,7 @@ test "untying the last rope brings a warning, and no leaves it tied" {
 }
 
 test "yes lets the sledge go, and undo brings it back" {
-  var game = game_after(roped_slope, "r>")
+  var game = game_after(roped_slope, "rE")
   before = copy game
   game.play("r")
   game.confirm()
@@ -40,31 +40,31 @@ test "yes lets the sledge go, and undo brings it back" {
 }
 
 test "with a wedge set the rope comes off freely, and then the wedge is the last restraint" {
-  var game = game_after(roped_slope, "r>EEESwNWWWr")
+  var game = game_after(roped_slope, "rEllljwkhhhr")
   expect game.warning is none and game.haul.ropes.is_empty()
-  game.play("EEESw")
+  game.play("llljw")
   expect game.warning is not none and game.haul.wedges == [at(4, 1)]
 }
 
 test "on the level, ropes and wedges come off freely" {
-  expect game_after(["T@...", ".B..."], "rrEESww").warning is none
+  expect game_after(["T@...", ".B..."], "rrlljww").warning is none
 }
 
 test "heaving onto a slope unheld brings a warning that says how it would end" {
-  expect game_after(["@.....", ".B>>>#"], ">").foreseen() == Forecast { cells: 1, stop: :cracked }
-  expect game_after(["@.....", ".B>>.."], ">").foreseen() == Forecast { cells: 2, stop: :level }
-  expect game_after([".....@", ".B>>>>"], "SwN>").foreseen() == Forecast { cells: 1, stop: :held }
+  expect game_after(["@.....", ".B>>>#"], "E").foreseen() == Forecast { cells: 1, stop: :cracked }
+  expect game_after(["@.....", ".B>>.."], "E").foreseen() == Forecast { cells: 2, stop: :level }
+  expect game_after([".....@", ".B>>>>"], "jwkE").foreseen() == Forecast { cells: 1, stop: :held }
 }
 
 test "taking away a log that it's resting against brings a warning" {
-  expect game_after(["....@.", ".B>>o>"], each("SxxN>So", "SxxN>Sz")).warning is not none
+  expect game_after(["....@.", ".B>>o>"], each("jxxkEj ", "jxxkEjz")).warning is not none
 }
 
 test "a grounded sledge brings a warning when it's jacked up unheld, or its wedge is pulled" {
-  var game = game_after(["@.........", ".B>>>>>>>>"], ">")
+  var game = game_after(["@.........", ".B>>>>>>>>"], "E")
   game.confirm()
   for _ in 0..3 { game.run() }
-  game.play(each("ESoEEE", "EEEEEEESww"))
+  game.play(each("lj lll", "llllllljww"))
   expect game.warning is not none
 }
 
@@ -75,7 +75,7 @@ test "undo at the start does nothing" {
 }
 
 test "an errand that's warned about before its first step leaves nothing to undo" {
-  var game = game_after(roped_slope, "r>")
+  var game = game_after(roped_slope, "rE")
   before = copy game
   _ = game.send_on(:rope(at(0, 0)))
   expect game.warning is not none
@@ -84,7 +84,7 @@ test "an errand that's warned about before its first step leaves nothing to undo
 }
 
 test "redo puts back each undo, the latest first, and undo takes back a redo" {
-  var game = game_after(roped_slope, "r>E")
+  var game = game_after(roped_slope, "rEl")
   done = copy game
   game.undo()
   undone_once = copy game
@@ -100,14 +100,14 @@ test "redo puts back each undo, the latest first, and undo takes back a redo" {
 }
 
 test "an undo with nothing to take back leaves nothing more to put back" {
-  var game = game_after(roped_slope, "E")
+  var game = game_after(roped_slope, "l")
   for _ in 0..3 { game.undo() }
   game.redo()
-  expect game == game_after(roped_slope, "E")
+  expect game == game_after(roped_slope, "l")
 }
 
 test "a run that had ended safely is warned of again, and then put back whole" {
-  var game = game_after(["@.....", ".B>>.."], ">")
+  var game = game_after(["@.....", ".B>>.."], "E")
   game.confirm()
   while game.haul.is_running() { game.run() }
   ran = copy game
@@ -120,7 +120,7 @@ test "a run that had ended safely is warned of again, and then put back whole" {
 
 test "redo warns before it puts back a sledge that's running, or aground and unheld" {
   cells_run = each(0..=3)
-  var game = game_after(roped_slope, "r>r")
+  var game = game_after(roped_slope, "rEr")
   game.confirm()
   for _ in 0..cells_run { game.run() }
   let_go = copy game
@@ -137,7 +137,7 @@ test "redo warns before it puts back a sledge that's running, or aground and unh
 }
 
 test "a start over during a run is put back with no warning" {
-  var game = game_after(roped_slope, "r>r")
+  var game = game_after(roped_slope, "rEr")
   game.confirm()
   game.run()
   game.start_over()
@@ -148,10 +148,10 @@ test "a start over during a run is put back with no warning" {
 
 // The sledge runs aground, the player takes a step, and both are undone.
 fn runaway_undone() -> Game {
-  var game = game_after(roped_slope, "r>r")
+  var game = game_after(roped_slope, "rEr")
   game.confirm()
   while game.haul.is_running() { game.run() }
-  game.play("E")
+  game.play("l")
   game.undo()
   game.undo()
   game

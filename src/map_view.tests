@@ -35,7 +35,7 @@ test "the sledge is black beside a red house, and the player is bright beside a 
   draw(edit frame, haul)
   expect has_paper(frame, "▟▙", 16) and has_paper(frame, "▒▒", 88)
   expect has_paper(frame, "@", 51) and has_paper(frame, "Θ", 54)
-  play(edit haul, "Eo")
+  play(edit haul, "l ")
   draw(edit frame, haul)
   expect has_paper(frame, "@●", 231)
 }

@@ -1,4 +1,5 @@
-// Helpers that set up small scenes for the tests.
+// Helpers that set up small scenes for the tests. Every test spells its moves as the game's own
+// keys, with E for Enter, so "lj E" walks east and south, lifts or lays a log, and heaves.
 import ./grid { Cell }
 import ./haul { Action, Haul }
 import ./village { Village }
@@ -9,29 +10,28 @@ pub fn haul_on(plan: List<Text>) -> Haul {
 
 pub fn at(x: Int, y: Int) -> Cell { Cell { x, y } }
 
-table action_for(letter: Char) -> Action {
-  'N'  => :walk(:north)
-  'S'  => :walk(:south)
-  'E'  => :walk(:east)
-  'W'  => :walk(:west)
-  'o'  => :lift_or_lay
+// This repeats app.stet's table, which a test compares it with.
+table action_for(key: Char) -> Action {
+  'k'  => :walk(:north)
+  'j'  => :walk(:south)
+  'l'  => :walk(:east)
+  'h'  => :walk(:west)
+  ' '  => :lift_or_lay
   'z'  => :turn_log(:left)
   'x'  => :turn_log(:right)
   'w'  => :wedge
   'r'  => :rope
   '.'  => :wait
-  '>'  => :heave(:forward)
-  '<'  => :heave(:back)
-  else => panic("no action has that letter")
+  'E'  => :heave(:forward)
+  'b'  => :heave(:back)
+  else => panic("no action has that key")
 }
 
-pub fn actions(letters: Str) -> List<Action> {
-  letters.char_list().map(letter => action_for(letter))
-}
+pub fn actions(keys: Str) -> List<Action> { keys.char_list().map(key => action_for(key)) }
 
-// Does an action for each letter, and fails at the first that's refused.
-pub fn play(edit haul: Haul, letters: Str) {
-  for action in actions(letters) { haul.act(action) }
+// Does an action for each key, and fails at the first that's refused.
+pub fn play(edit haul: Haul, keys: Str) {
+  for action in actions(keys) { haul.act(action) }
 }
 
 // Lets the sledge run until it stops, and returns how many cells it went.

@@ -10,15 +10,15 @@ fn picture(haul: Haul) -> List<Text> {
 test "the rollers slip back a slot with each heave, and drop out behind" {
   var haul = haul_on(["@......", ".B.o..."])
   expect picture(haul)[log_row] == "         (o)   (o)   (o) ●"
-  play(edit haul, ">")
+  play(edit haul, "E")
   expect picture(haul)[log_row] == "      (o)   (o)   (o)(o)"
-  play(edit haul, ">")
+  play(edit haul, "E")
   expect picture(haul)[log_row] == "    ●    (o)   (o)(o)"
 }
 
 test "it shows the slope, and the rope and wedge that hold the sledge" {
   var haul = haul_on(["T@.....", ".B>>>>#"])
-  play(edit haul, "r>EEESw")
+  play(edit haul, "rEllljw")
   expect picture(haul)[0].starts_with("♣──")
   expect picture(haul)[log_row].ends_with("◢█")
   expect picture(haul)[ground_row] == "▔▔▔▔▔▔▔▔▔▔▔▔> > > > > > > > > > > >"
@@ -30,7 +30,7 @@ test "a road looks unlike a lane" {
 
 test "two walls that touch at a corner are drawn as a wall, and hide the log beyond them" {
   var haul = haul_on(["...@..", ".B.o#.", "...#o.", "......"])
-  play(edit haul, "SxN>")
+  play(edit haul, "jxkE")
   expect picture(haul)[log_row] == "      (o)   (o)   (o)(o)▒▒▒▒▒▒"
 }
 
@@ -44,15 +44,15 @@ test "the first wall that's drawn ahead is where the founder's heaves would stop
     "....{lane_or_house()}{lane_or_house()}",
   ])
 
-  play(edit haul, each(">", "SxN>"))
+  play(edit haul, each("E", "jxkE"))
   drawn = picture(haul)[log_row].char_list()
   for ahead in 0..cells_ahead {
     if drawn.get((length + 1 + ahead) * cell_columns) == '▒' {
-      expect play(edit haul, ">") fails :blocked(:wall)
+      expect play(edit haul, "E") fails :blocked(:wall)
       return
     }
 
-    play(edit haul, ">")
+    play(edit haul, "E")
   }
 }
 

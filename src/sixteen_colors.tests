@@ -74,8 +74,8 @@ test "every kind of ground or wall shows its mark, and so does a rope that passe
 test "a log or a wedge shows on any ground, and underfoot or in hand" {
   mark = Char(each(Ground.all.filter(ground => not ground.is_solid)).mark)
   var haul = haul_on(["...o@..", ".B.{mark}{mark}.."])
-  for letter in "WoSoxxxxEwN".chars {
-    play(edit haul, "{letter}")
+  for key in "h j xxxxlwk".chars {
+    play(edit haul, "{key}")
     expect_marks_show(haul)
   }
 }
