@@ -1,4 +1,4 @@
-import ./scenes { actions, at, haul_on }
+import ./scenes { actions, at, foreseen, haul_on }
 
 fn game_after(plan: List<Text>, keys: Str) -> Game {
   var game = Game { haul: haul_on(plan) }
@@ -14,15 +14,13 @@ fn Game.play(edit self, keys: Str) {
   }
 }
 
-fn Game.foreseen(self) -> Forecast? { @warning?.forecast }
-
 const roped_slope: List<Text> = ["T@......", ".B>>>>>."]
 
 test "untying the last rope brings a warning, and no leaves it tied" {
   var game = game_after(roped_slope, "rE")
   before = copy game
   game.play("r")
-  expect game.foreseen() == Forecast { cells: 3, stop: :grounded } and game.haul == before.haul
+  expect foreseen(game) == Forecast { cells: 3, stop: :grounded } and game.haul == before.haul
   game.decline()
   expect game == before
 }
@@ -51,9 +49,9 @@ test "on the level, ropes and wedges come off freely" {
 }
 
 test "heaving onto a slope unheld brings a warning that says how it would end" {
-  expect game_after(["@.....", ".B>>>#"], "E").foreseen() == Forecast { cells: 1, stop: :cracked }
-  expect game_after(["@.....", ".B>>.."], "E").foreseen() == Forecast { cells: 2, stop: :level }
-  expect game_after([".....@", ".B>>>>"], "jwkE").foreseen() == Forecast { cells: 1, stop: :held }
+  expect foreseen(game_after(["@.....", ".B>>>#"], "E")) == Forecast { cells: 1, stop: :cracked }
+  expect foreseen(game_after(["@.....", ".B>>.."], "E")) == Forecast { cells: 2, stop: :level }
+  expect foreseen(game_after([".....@", ".B>>>>"], "jwkE")) == Forecast { cells: 1, stop: :held }
 }
 
 test "taking away a log that it's resting against brings a warning" {
@@ -113,7 +111,7 @@ test "a run that had ended safely is warned of again, and then put back whole" {
   ran = copy game
   game.undo()
   game.redo()
-  expect game.foreseen() == Forecast { cells: 2, stop: :level }
+  expect foreseen(game) == Forecast { cells: 2, stop: :level }
   game.confirm()
   expect game == ran
 }
@@ -128,7 +126,7 @@ test "redo warns before it puts back a sledge that's running, or aground and unh
   held = copy game
   game.redo()
   expect game.haul == held.haul
-  expect game.foreseen() == Forecast { cells: 3, stop: :grounded }
+  expect foreseen(game) == Forecast { cells: 3, stop: :grounded }
   game.decline()
   expect game == held
   game.redo()

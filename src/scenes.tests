@@ -1,5 +1,6 @@
 // Helpers that set up small scenes for the tests. Every test spells its moves as the game's own
 // keys, with E for Enter, so "lj E" walks east and south, lifts or lays a log, and heaves.
+import ./game { Forecast, Game }
 import ./grid { Cell }
 import ./haul { Action, Haul }
 import ./village { Village }
@@ -44,3 +45,5 @@ pub fn run_out(edit haul: Haul) -> Int {
 
   cells
 }
+
+pub fn foreseen(game: Game) -> Forecast? { game.warning?.forecast }

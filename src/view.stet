@@ -12,12 +12,12 @@ const columns = 80
 const rows = 24
 
 // How long a runaway sledge takes to go one cell, and the hung bell to swing.
-const run_beat = 250ms
+pub const run_beat = 250ms
 const swing_beat = 600ms
 
 // This timer can't fire until the frame that set it has been drawn. One of zero would fire between
 // keys that arrive together, and a longer one could lose a prompt answer.
-const next_frame = 1us
+pub const next_frame = 1us
 
 const muted = Style { color: :numbered(246) }
 const strong = Style { bold: true }
