@@ -1,12 +1,11 @@
 // Compares errands, in random play, with a slow model that's written from NOTES.md. The model finds
 // its own way by the marks on the plan, and can only ask the game for ordinary actions.
-import random
 import ./errand { Errand }
 import ./game { Change, Game }
 import ./grid { Cell, Side }
 import ./haul { Action, Haul }
-import ./scenes { actions }
 import ./village { Village }
+import ./wandering { Habits, wander }
 
 const yard = Village {
   name: "Yard",
@@ -178,9 +177,8 @@ fn by_hand(edit game: Game, errand: Errand) -> Outcome {
   }
 }
 
-fn compare(edit game: Game, errand: Errand) -> Outcome {
-  before = copy game
-  var model = Game.of(game.haul)
+fn compare(before: Game, errand: Errand) -> Outcome {
+  var game = copy before, model = Game.of(before.haul)
   outcome = by_hand(edit model, errand)
   if outcome is :shut_in | :refused {
     _ = game.send_on(errand) catch reason {
@@ -208,35 +206,37 @@ fn compare(edit game: Game, errand: Errand) -> Outcome {
   outcome
 }
 
-// Returns each errand that was tried, and what came of it.
-fn wander(village: Village, seed: u64) -> List<(Errand, Outcome)> {
-  errands = [Errand.fetch, Errand.fetch, Errand.chock, Errand.chock]
-    + village.cells_marked('T').map(tree => Errand.rope(tree))
-  moves = actions("kjllh  xzwEEEEEEb")
-  var rng = random.new(seed), game = Game.new(village), tried = List<(Errand, Outcome)>()
-  for _ in 0..80 {
-    if rng.below(3) == 0 {
-      errand = errands[rng.below(errands.size)]
-      tried.push((errand, compare(edit game, errand)))
-    } else {
-      game.request(moves[rng.below(moves.size)]) catch _ {}
-    }
+fn errands_at_any_tree(haul: Haul) -> List<Errand> {
+  [Errand.fetch, Errand.fetch, Errand.chock, Errand.chock]
+    + haul.village.cells_marked('T').map(tree => Errand.rope(tree))
+}
 
-    if rng.below(3) == 0 { game.confirm() } else { game.decline() }
-    while game.haul.is_running() { game.run() }
-    if game.haul.is_over() { game.undo() }
-  }
+const fidgety = Habits {
+  turns: 80,
+  moves: "kjllh  xzwEEEEEEb",
+  errands: errands_at_any_tree,
+  yes_one_in: 3,
+}
+
+// Returns each errand that was tried, and what came of it.
+fn compare_at_random(village: Village, seed: u64) -> List<(Errand, Outcome)> {
+  var tried = List<(Errand, Outcome)>()
+  wander(village, fidgety, seed, (game, chosen) => {
+    if chosen is some(errand) { tried.push((errand, compare(game, errand))) }
+  })
 
   tried
 }
 
-test "an errand does just what the model does by hand" (seed: u64) { _ = wander(yard, seed) }
+test "an errand does just what the model does by hand" (seed: u64) {
+  _ = compare_at_random(yard, seed)
+}
 
-test "it does so among carts that are shut in" (seed: u64) { _ = wander(market, seed) }
+test "it does so among carts that are shut in" (seed: u64) { _ = compare_at_random(market, seed) }
 
 test "random play sees each kind of errand done, warned about and refused" {
   var tried = Set<(Errand, Outcome)>()
-  for seed in 0..40 { tried.extend(wander(yard, u64(seed))) }
+  for seed in 0..40 { tried.extend(compare_at_random(yard, u64(seed))) }
   for errand in [Errand.fetch, Errand.chock, Errand.rope(Cell { x: 2, y: 0 })] {
     for outcome in [Outcome.done, :warned, :refused] { expect tried.has((errand, outcome)) }
   }
@@ -244,6 +244,6 @@ test "random play sees each kind of errand done, warned about and refused" {
 
 test "random play sees errands turn aside for a cart, and find no way round one" {
   var tried = Set<(Errand, Outcome)>()
-  for seed in 0..20 { tried.extend(wander(market, u64(seed))) }
+  for seed in 0..20 { tried.extend(compare_at_random(market, u64(seed))) }
   expect tried.has((:fetch, :turned_aside)) and tried.has((:fetch, :shut_in))
 }

@@ -1,31 +1,21 @@
 // Plays the real villages at random, and looks for errands that let the player down.
-import random
 import ./errand { Errand, plan }
-import ./game { Game }
 import ./haul { Haul }
-import ./scenes { actions }
-import ./villages
+import ./scenes { village_named }
+import ./wandering { Habits, wander }
 import ./words
 
-// Mostly heaves and errands, so that the sledge gets well on its way. Says yes to every warning.
-fn wander(name: Str, seed: u64, look: fn(Haul)) {
-  village = villages.all.first_where(village => village.name == name) else panic("it's a village")
-  moves = actions("EEEEEEEEEEzx.b")
-  var rng = random.new(seed), game = Game.new(village)
-  for _ in 0..60 {
-    look(game.haul)
-    if rng.below(3) == 0 {
-      errands = [Errand.fetch, Errand.fetch, Errand.fetch, Errand.chock]
-        + game.haul.trees_in_reach().map(tree => Errand.rope(tree))
-      _ = game.send_on(errands[rng.below(errands.size)]) catch _ {}
-    } else {
-      game.request(moves[rng.below(moves.size)]) catch _ {}
-    }
+fn errands_in_reach(haul: Haul) -> List<Errand> {
+  [Errand.fetch, Errand.fetch, Errand.fetch, Errand.chock]
+    + haul.trees_in_reach().map(tree => Errand.rope(tree))
+}
 
-    game.confirm()
-    while game.haul.is_running() { game.run() }
-    if game.haul.is_over() { game.undo() }
-  }
+// Mostly heaves and errands, so that the sledge gets well on its way.
+const headlong = Habits {
+  turns: 60,
+  moves: "EEEEEEEEEEzx.b",
+  errands: errands_in_reach,
+  yes_one_in: 1,
 }
 
 // No walk in a village takes hours, and a wait is only worth it if a cart then makes way.
@@ -50,7 +40,7 @@ fn expect_no_idle_wait(haul: Haul) {
 }
 
 test "no errand waits for a cart that isn't going to leave" (seed: u64) {
-  wander("Market Cross", seed, haul => expect_no_idle_wait(haul))
+  wander(village_named("Market Cross"), headlong, seed, (game, _) => expect_no_idle_wait(game.haul))
 }
 
 fn expect_fetch_as_advised(haul: Haul) {
@@ -60,5 +50,6 @@ fn expect_fetch_as_advised(haul: Haul) {
 }
 
 test "when the advice is to press f, f jacks the sledge up" (seed: u64) {
-  wander(each("Church Hill", "High Tor"), seed, haul => expect_fetch_as_advised(haul))
+  village = village_named(each("Church Hill", "High Tor"))
+  wander(village, headlong, seed, (game, _) => expect_fetch_as_advised(game.haul))
 }

@@ -1,4 +1,4 @@
-import ./scenes { actions, at, foreseen, haul_on }
+import ./scenes { actions, at, finish_run, foreseen, haul_on }
 
 fn game_after(plan: List<Text>, keys: Str) -> Game {
   var game = Game { haul: haul_on(plan) }
@@ -107,7 +107,7 @@ test "an undo with nothing to take back leaves nothing more to put back" {
 test "a run that had ended safely is warned of again, and then put back whole" {
   var game = game_after(["@.....", ".B>>.."], "E")
   game.confirm()
-  while game.haul.is_running() { game.run() }
+  finish_run(edit game)
   ran = copy game
   game.undo()
   game.redo()
@@ -148,7 +148,7 @@ test "a start over during a run is put back with no warning" {
 fn runaway_undone() -> Game {
   var game = game_after(roped_slope, "rEr")
   game.confirm()
-  while game.haul.is_running() { game.run() }
+  finish_run(edit game)
   game.play("l")
   game.undo()
   game.undo()

@@ -4,9 +4,14 @@ import ./game { Forecast, Game }
 import ./grid { Cell }
 import ./haul { Action, Haul }
 import ./village { Village }
+import ./villages
 
 pub fn haul_on(plan: List<Text>) -> Haul {
   Haul.new(Village { name: "Test", plan, wedges: 2, ropes: 1 })
+}
+
+pub fn village_named(name: Str) -> Village {
+  villages.all.first_where(village => village.name == name) else panic("no village has that name")
 }
 
 pub fn at(x: Int, y: Int) -> Cell { Cell { x, y } }
@@ -44,6 +49,11 @@ pub fn run_out(edit haul: Haul) -> Int {
   }
 
   cells
+}
+
+// The same for a game, whose haul can only be moved through it.
+pub fn finish_run(edit game: Game) {
+  while game.haul.is_running() { game.run() }
 }
 
 pub fn foreseen(game: Game) -> Forecast? { game.warning?.forecast }

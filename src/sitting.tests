@@ -9,6 +9,7 @@ import ./app { App }
 import ./game { Game }
 import ./grid { Cell }
 import ./haul { Haul }
+import ./scenes { village_named }
 import ./view
 import ./village { Village }
 import ./villages
@@ -41,7 +42,7 @@ pub fn sit_down_in(plan: List<Text>) -> Sitting {
 
 // Starts afresh, opens one of the game's villages from the menu, and plays these keys there.
 pub fn sitting_after(name: Str, keys: Str) -> Sitting {
-  row = villages.all.find_where(village => village.name == name) else panic("it's a village")
+  row = villages.all.find(village_named(name)) else panic("it's on the menu")
   var sitting = sit_down()
   _ = sitting.play("{"j".repeat(row)}E{keys}")
   sitting
