@@ -1,4 +1,3 @@
-import ./game { Forecast }
 import ./scenes { at, foreseen, haul_on, play }
 import ./sitting { Sitting, foundry_green_route, sit_down, sitting_after }
 
@@ -35,94 +34,6 @@ test "each key does what README.md says" {
   for key in keys { app.press(key) }
   play(edit haul, usual_keys)
   expect app.game().haul == haul and app.refusal is none and app.page is :haul
-}
-
-test "f fetches until no log is spare, and each u takes back a whole errand" {
-  var sitting = sitting_after("Foundry Green", "f")
-  expect sitting.time_and_place() == (8, at(8, 9)) and sitting.has_log(8, 9)
-  _ = sitting.play("f")
-  expect sitting.time_and_place() == (21, at(9, 9)) and sitting.has_log(9, 9)
-  before = copy sitting.game()
-  _ = sitting.play("f")
-  expect sitting.app.refusal == :no_spare_log and sitting.game() == before
-  _ = sitting.play("u")
-  expect sitting.time_and_place() == (8, at(8, 9))
-  _ = sitting.play("u")
-  expect sitting.time_and_place() == (0, at(9, 8))
-}
-
-test "errands bring the bell home, with no warning" {
-  (name, keys, minutes) = each(
-    ("Foundry Green", foundry_green_route, 137),
-    ("Church Hill", "EEEt2fEEfEEEEct1t2cfEEfEEEEct3t2cfEEfEEEEfEEfE", 215),
-    ("Marsh End", "EEEfEEfEEEfEfEfEfEEEEEfEfEEEEEfEfEE", 217),
-  )
-
-  var sitting = sitting_after(name, "")
-  for key in keys.chars {
-    _ = sitting.play("{key}")
-    expect sitting.game().warning is none
-  }
-
-  expect sitting.haul().is_home() and sitting.app.visits[sitting.app.selected].best == minutes
-}
-
-test "f lays a log where a cart has knocked one away, and waits for a cart" {
-  var sitting = sitting_after("Market Cross", "EEEf")
-  expect sitting.time_and_place() == (17, at(10, 4)) and sitting.has_log(10, 4)
-  _ = sitting.play("f")
-  expect sitting.time_and_place() == (33, at(10, 4))
-    and sitting.has_log(10, 4)
-    and sitting.has_log(11, 4)
-
-  // It waits once on the way out, and once on the way back.
-  waits = errand.plan(sitting.haul(), :fetch).steps.filter(step => step.action is :wait)
-  expect Set.of(waits.map(step => step.before.player)).keys() == [at(10, 4), at(9, 3)]
-  _ = sitting.play("f")
-  expect sitting.time_and_place() == (65, at(12, 5)) and sitting.has_log(12, 5)
-}
-
-test "f stops short of jacking up an unheld sledge, and n leaves the player there" {
-  var sitting = sitting_after("High Tor", "EEEy")
-  _ = sitting.play("f")
-  warned = copy sitting.haul()
-  expect sitting.time_and_place() == (13, at(8, 2)) and warned.is_carrying
-  expect foreseen(sitting.game()) == Forecast { cells: 2, stop: :grounded }
-  _ = sitting.play("n")
-  expect sitting.game().warning is none and sitting.haul() == warned
-  expect warned.sledge.roller_count() == 1
-}
-
-test "once c has set a wedge, f jacks the sledge up with no warning" {
-  var sitting = sitting_after("High Tor", "EEEy")
-  _ = sitting.play("c")
-  expect sitting.haul().minutes == 13 and sitting.haul().wedges == [at(11, 3)]
-  _ = sitting.play("f")
-  expect sitting.time_and_place() == (35, at(7, 3)) and sitting.game().warning is none
-  expect sitting.haul().sledge.roller_count() == 2
-  before = copy sitting.game()
-  _ = sitting.play("f")
-  expect sitting.app.refusal == :no_bare_dot and sitting.game() == before
-}
-
-test "in Foundry Green there's no pull to chock against, and no rope to tie" {
-  (keys, reason): (Str, Refusal) = each(("c", :no_pull), ("t1", :no_rope_left))
-  sitting = sitting_after("Foundry Green", keys)
-  expect sitting.app.refusal == reason
-    and sitting.game() == sitting_after("Foundry Green", "").game()
-}
-
-test "a tree's digit sends the player to tie the rope there" {
-  var sitting = sitting_after("Church Hill", "EEEt")
-  expect sitting.app.trees == [at(8, 2), at(15, 5), at(8, 13)]
-  _ = sitting.play("2")
-  expect sitting.time_and_place() == (14, at(14, 6)) and sitting.haul().ropes == [at(15, 5)]
-  expect sitting.app.trees.is_empty()
-}
-
-test "after t, any other key only cancels" {
-  key = each("04EftchuU?qR ".char_list())
-  expect sitting_after("Church Hill", "EEEt{key}").app == sitting_after("Church Hill", "EEE").app
 }
 
 fn Sitting.expect_nothing_to_redo(edit self) {

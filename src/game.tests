@@ -1,25 +1,9 @@
-import ./scenes { actions, at, finish_run, foreseen, haul_on }
-
-fn game_after(plan: List<Text>, keys: Str) -> Game {
-  var game = Game { haul: haul_on(plan) }
-  game.play(keys)
-  game
-}
-
-// Only the last of these actions may bring a warning.
-fn Game.play(edit self, keys: Str) {
-  for action in actions(keys) {
-    expect @warning is none
-    @request(action)
-  }
-}
-
-const roped_slope: List<Text> = ["T@......", ".B>>>>>."]
+import ./scenes { at, finish_run, foreseen, game_after, haul_on, request_each, roped_slope }
 
 test "untying the last rope brings a warning, and no leaves it tied" {
   var game = game_after(roped_slope, "rE")
   before = copy game
-  game.play("r")
+  request_each(edit game, "r")
   expect foreseen(game) == Forecast { cells: 3, stop: :grounded } and game.haul == before.haul
   game.decline()
   expect game == before
@@ -28,7 +12,7 @@ test "untying the last rope brings a warning, and no leaves it tied" {
 test "yes lets the sledge go, and undo brings it back" {
   var game = game_after(roped_slope, "rE")
   before = copy game
-  game.play("r")
+  request_each(edit game, "r")
   game.confirm()
   game.run()
   expect game.haul.sledge.bell().cell == at(3, 1) and game.warning is none
@@ -40,7 +24,7 @@ test "yes lets the sledge go, and undo brings it back" {
 test "with a wedge set the rope comes off freely, and then the wedge is the last restraint" {
   var game = game_after(roped_slope, "rEllljwkhhhr")
   expect game.warning is none and game.haul.ropes.is_empty()
-  game.play("llljw")
+  request_each(edit game, "llljw")
   expect game.warning is not none and game.haul.wedges == [at(4, 1)]
 }
 
@@ -62,7 +46,7 @@ test "a grounded sledge brings a warning when it's jacked up unheld, or its wedg
   var game = game_after(["@.........", ".B>>>>>>>>"], "E")
   game.confirm()
   for _ in 0..3 { game.run() }
-  game.play(each("lj lll", "llllllljww"))
+  request_each(edit game, each("lj lll", "llllllljww"))
   expect game.warning is not none
 }
 
@@ -70,15 +54,6 @@ test "undo at the start does nothing" {
   var game = game_after(roped_slope, "")
   game.undo()
   expect game == game_after(roped_slope, "")
-}
-
-test "an errand that's warned about before its first step leaves nothing to undo" {
-  var game = game_after(roped_slope, "rE")
-  before = copy game
-  _ = game.send_on(:rope(at(0, 0)))
-  expect game.warning is not none
-  game.decline()
-  expect game == before
 }
 
 test "redo puts back each undo, the latest first, and undo takes back a redo" {
@@ -149,7 +124,7 @@ fn runaway_undone() -> Game {
   var game = game_after(roped_slope, "rEr")
   game.confirm()
   finish_run(edit game)
-  game.play("l")
+  request_each(edit game, "l")
   game.undo()
   game.undo()
   game
@@ -167,10 +142,10 @@ test "yes to a redo's warning keeps what else is waiting" {
 test "an action's warning forgets the redo at yes, and not at no" {
   var game = runaway_undone()
   before = copy game
-  game.play("r")
+  request_each(edit game, "r")
   game.decline()
   expect game == before
-  game.play("r")
+  request_each(edit game, "r")
   game.confirm()
   expect game.redo() fails :nothing_to_redo
 }

@@ -51,7 +51,24 @@ pub fn run_out(edit haul: Haul) -> Int {
   cells
 }
 
-// The same for a game, whose haul can only be moved through it.
+pub fn game_after(plan: List<Text>, keys: Str) -> Game {
+  var game = Game.of(haul_on(plan))
+  request_each(edit game, keys)
+  game
+}
+
+// Only the last of these actions may bring a warning.
+pub fn request_each(edit game: Game, keys: Str) {
+  for action in actions(keys) {
+    expect game.warning is none
+    game.request(action)
+  }
+}
+
+// The keys "rE" tie the sledge, and heave it onto the slope.
+pub const roped_slope: List<Text> = ["T@......", ".B>>>>>."]
+
+// Like `run_out`, since a game's haul can only be moved through the game.
 pub fn finish_run(edit game: Game) {
   while game.haul.is_running() { game.run() }
 }

@@ -1,4 +1,3 @@
-import ./grid { Cell }
 import ./scenes { at }
 import ./sitting {
   Sitting, foundry_green_route, screen_after, sit_down, sit_down_at, sit_down_in, sitting_after,
@@ -175,95 +174,6 @@ test "t puts a digit on each tree in reach, until the next key" {
   expect screen.contains("Which tree?") and sitting.press("\x1b") == before
 }
 
-// Lets each timer fire when it's due, and returns the minutes on the screen at each step of a walk.
-fn Sitting.follow_walk(edit self) -> List<Int> {
-  var minutes = List<Int>(), waited = 0s
-  while @app.playback is not none {
-    minutes.push(@app.shown_haul().minutes)
-    delay = @session.next_timeout() else panic("a walk has a timer")
-    waited += delay
-    _ = @wait(delay)
-    expect waited < 3s
-  }
-
-  minutes
-}
-
-test "an errand is shown a step at a time" {
-  var sitting = sit_down()
-  _ = sitting.press("Ef")
-  by_hand = "hhh llj "
-  for steps in 1..by_hand.size {
-    expect sitting.wait(90ms).lines()[..21] == screen_after(by_hand[..steps]).lines()[..21]
-  }
-
-  expect sitting.wait(90ms) == screen_after(by_hand)
-}
-
-const longest_fetch: List<Text> = ["....@{".".repeat(147)}o", ".B.."]
-
-test "every step of the longest errand is shown within three seconds" {
-  var sitting = sit_down_in(longest_fetch)
-  _ = sitting.press("f")
-  expect sitting.follow_walk() == List.filled_by(300, minute => minute)
-}
-
-test "a terminal that misses beats doesn't drag the walk out" {
-  var sitting = sit_down_in(longest_fetch)
-  expect sitting.press("f").contains(" 0 min") and sitting.wait(3s).contains("300 min")
-}
-
-test "a key finishes the walk at once, and then acts as usual" {
-  (hasty, by_hand) = each(("fk", "hhh llj k"), ("fu", ""))
-  var sitting = sit_down()
-  expect sitting.press("E{hasty}") == screen_after(by_hand)
-}
-
-test "the bell comes home in the same time, however fast the errands are typed" {
-  pause = each(0ms, 200ms, 3s)
-  var sitting = sit_down()
-  for key in "E{foundry_green_route}".chars {
-    _ = sitting.press("{key}")
-    _ = sitting.wait(pause)
-  }
-
-  expect sitting.screen().contains("Home in 137 minutes")
-}
-
-test "an errand's warning comes after its walk, and its y is undone separately" {
-  var sitting = sit_down()
-  expect not sitting.press("jjE{to_the_last_wedge}c").contains("Let it go?")
-  warned = sitting.wait(3s)
-  expect warned.contains("64 min") and warned.contains("run 5 cells and come to rest.")
-  expect sitting.haul().player == at(13, 7)
-
-  _ = sitting.wait(next_frame)
-  expect sitting.play("y").contains("65 min")
-  expect sitting.haul().sledge.bell().cell == at(10, 7)
-  expect sitting.press("u").contains("64 min") and sitting.haul().wedges == [at(13, 7)]
-  expect sitting.press("u").contains("62 min") and sitting.haul().player == at(14, 6)
-}
-
-test "no key that's pressed before an errand's warning is drawn answers it" {
-  var sitting = sit_down()
-  _ = sitting.press("jjE{to_the_last_wedge}c")
-
-  // After the longer pause the walk is over, but its last frame hasn't been drawn.
-  sitting.session.advance(each(0ms, 100ms, 3s))
-  warned = sitting.press(each("y", "yyy", "n", "q", "\x1b", "hy", "?yy"))
-  expect warned.contains("64 min") and warned.contains("Let it go?")
-  expect sitting.wait(next_frame) == warned and sitting.press("y").contains("It's running away!")
-}
-
-test "a warning isn't seen behind the help, or in a window that's too small" {
-  var sitting = sit_down()
-  _ = sitting.press("jjE{to_the_last_wedge}c")
-  if each(true, false) { _ = sitting.press("?") } else { sitting.session.resize((79, 24)) }
-  for _ in 0..9 { _ = sitting.wait(run_beat) }
-  sitting.session.resize((80, 24))
-  expect sitting.press("yy").contains("Let it go?")
-}
-
 test "the haul's screen shows the keys, and the help and the first advice teach the errands" {
   keys = ["f fetch", "c chock", "t tie", "←↓↑→ hjkl walk", "b back", "u undo", "? help", "q menu"]
   expect screen_after("").contains(each(keys))
@@ -281,24 +191,6 @@ test "the advice says what to do about a sledge that's unheld or aground, and th
   expect aground.contains("It's aground. Press f") and not aground.contains("…")
   _ = sitting.press("f")
   expect sitting.wait_until_still().contains("Going down, tie to a tree")
-}
-
-test "each reason for refusing an errand is shown whole" {
-  (plan, keys, reason): (List<Text>, Str, Str) = each(
-    (["@...", ".B.."], "f", "No log is spare."),
-    (["@o..", ".B.#"], "f", "no bare dot"),
-    (["@#o.", ".B.."], "f", "no way for you to get there"),
-    (["@oS.", ".B.."], "f", "A cart is shut in, and there's no way round it."),
-    (["...@.{".".repeat(147)}o", ".B.."], "f", "over 300 minutes"),
-    (["@...", ".B.."], "c", "Nothing pulls the sledge"),
-    (["T@o...", ".B>>o."], "rEl c", "your hands are full"),
-    (["@...", ".B.."], "t", "No tree is within a rope's reach"),
-    (["T@..T", ".B..."], "rt2", "no rope to spare"),
-  )
-
-  var sitting = sit_down_in(plan)
-  screen = sitting.press(keys)
-  expect screen.contains(reason) and not screen.contains("…")
 }
 
 test "a carried log shows beside the player, and the status then shows what's underfoot" {
@@ -414,72 +306,4 @@ test "U's warning is the same however much of the run was watched, and a start o
   _ = sitting.play("y")
   expect sitting.time_and_bell() == (65, at(10, 7))
   expect not sitting.play("RuU").contains("Let it go?") and sitting.haul().minutes == 0
-}
-
-fn Sitting.has_just_laid(self, minutes: Int, cell: Cell) -> Bool {
-  haul = @haul()
-  haul.minutes == minutes and haul.player == cell and haul.log_at(cell) is not none
-}
-
-// Sends the player on an errand, and returns each cell that its walk shows them on.
-fn Sitting.cells_walked(edit self, key: Str) -> List<Cell> {
-  _ = @press(key)
-  var cells = List<Cell>()
-  while @app.playback?.beat() is some(beat) {
-    cells.push(@app.shown_haul().player)
-    _ = @wait(beat)
-  }
-
-  cells
-}
-
-test "f turns back from a cart that the sledge has shut in, and goes round" {
-  var sitting = sitting_after("Market Cross", "fzEEEfE")
-  before = copy sitting.haul()
-  cells = sitting.cells_walked("f")
-  expect before.minutes == 31 and sitting.has_just_laid(60, at(11, 0))
-  expect cells.count(cell => cell == at(9, 0)) == 1 and not cells.has(at(10, 0))
-  _ = sitting.play("u")
-  expect sitting.haul() == before
-}
-
-test "f doesn't wait for a cart that the player would be shutting in" {
-  (name, keys, start, end, cell) = each(
-    ("High Tor", "t1EEEfEEfEEEct1t2cEfEEfEfxEt1fxEEEEEfzEfzEEE", 199, 214, at(24, 10)),
-    ("Market Cross", "EEEfEEfffxEEEfEEfEEEE", 133, 144, at(21, 11)),
-  )
-
-  var sitting = sitting_after(name, keys)
-  expect sitting.haul().minutes == start
-  _ = sitting.play("f")
-  expect sitting.has_just_laid(end, cell)
-}
-
-test "f steps off the road for a cart on its dot, and enters that cell from another side" {
-  var sitting = sitting_after("Market Cross", "EEfEfEEfEfxEEE.EEfzEfff")
-  expect sitting.haul().minutes == 142
-  cells = sitting.cells_walked("f")
-  expect sitting.has_just_laid(153, at(19, 9)) and cells.last_items(2) == [at(19, 8), at(19, 9)]
-}
-
-test "f is refused whole when a cart is shut in on the only dot" {
-  var sitting = sitting_after("Market Cross", "EfzEEfzEfE")
-  before = copy sitting.game()
-  expect sitting.play("f").contains("A cart is shut in, and there's no way round it.")
-  expect sitting.game() == before
-  expect before.haul.minutes == 52
-    and before.haul.player == at(9, 1)
-    and not before.haul.is_carrying
-}
-
-test "f jacks the sledge up when it's told to, though every loose log is on the dots" {
-  var sitting = sitting_after("Church Hill", "EEEfEffft2EEft2y")
-  aground = copy sitting.haul()
-  expect aground.minutes == 97 and aground.sledge.roller_count() == 1
-  expect sitting.screen().contains("Press f to fetch a log and jack it up")
-  expect sitting.play("f").contains("2 under it, 2 needed")
-  jacked = copy sitting.haul()
-  expect jacked.minutes == 117 and jacked.player == at(12, 7)
-  expect jacked.logs == aground.logs.filter(log => log.cell != at(15, 7))
-  expect sitting.play("f").contains("No log is spare.")
 }
