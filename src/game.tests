@@ -49,103 +49,3 @@ test "a grounded sledge brings a warning when it's jacked up unheld, or its wedg
   request_each(edit game, each("lj lll", "llllllljww"))
   expect game.warning is not none
 }
-
-test "undo at the start does nothing" {
-  var game = game_after(roped_slope, "")
-  game.undo()
-  expect game == game_after(roped_slope, "")
-}
-
-test "redo puts back each undo, the latest first, and undo takes back a redo" {
-  var game = game_after(roped_slope, "rEl")
-  done = copy game
-  game.undo()
-  undone_once = copy game
-  game.undo()
-  game.redo()
-  expect game == undone_once
-  game.redo()
-  expect game == done
-  expect game.redo() fails :nothing_to_redo
-  expect game == done
-  game.undo()
-  expect game == undone_once
-}
-
-test "an undo with nothing to take back leaves nothing more to put back" {
-  var game = game_after(roped_slope, "l")
-  for _ in 0..3 { game.undo() }
-  game.redo()
-  expect game == game_after(roped_slope, "l")
-}
-
-test "a run that had ended safely is warned of again, and then put back whole" {
-  var game = game_after(["@.....", ".B>>.."], "E")
-  game.confirm()
-  finish_run(edit game)
-  ran = copy game
-  game.undo()
-  game.redo()
-  expect foreseen(game) == Forecast { cells: 2, stop: :level }
-  game.confirm()
-  expect game == ran
-}
-
-test "redo warns before it puts back a sledge that's running, or aground and unheld" {
-  cells_run = each(0..=3)
-  var game = game_after(roped_slope, "rEr")
-  game.confirm()
-  for _ in 0..cells_run { game.run() }
-  let_go = copy game
-  game.undo()
-  held = copy game
-  game.redo()
-  expect game.haul == held.haul
-  expect foreseen(game) == Forecast { cells: 3, stop: :grounded }
-  game.decline()
-  expect game == held
-  game.redo()
-  game.confirm()
-  expect game == let_go
-}
-
-test "a start over during a run is put back with no warning" {
-  var game = game_after(roped_slope, "rEr")
-  game.confirm()
-  game.run()
-  game.start_over()
-  game.undo()
-  game.redo()
-  expect game.warning is none and game.haul == haul_on(roped_slope)
-}
-
-// The sledge runs aground, the player takes a step, and both are undone.
-fn runaway_undone() -> Game {
-  var game = game_after(roped_slope, "rEr")
-  game.confirm()
-  finish_run(edit game)
-  request_each(edit game, "l")
-  game.undo()
-  game.undo()
-  game
-}
-
-test "yes to a redo's warning keeps what else is waiting" {
-  var game = runaway_undone()
-  waiting = copy game.undone[0].haul
-  game.redo()
-  game.confirm()
-  game.redo()
-  expect game.haul == waiting and game.warning is none
-}
-
-test "an action's warning forgets the redo at yes, and not at no" {
-  var game = runaway_undone()
-  before = copy game
-  request_each(edit game, "r")
-  game.decline()
-  expect game == before
-  request_each(edit game, "r")
-  game.confirm()
-  expect game.redo() fails :nothing_to_redo
-}

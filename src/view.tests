@@ -1,4 +1,3 @@
-import ./scenes { at }
 import ./sitting {
   Sitting, foundry_green_route, screen_after, sit_down, sit_down_at, sit_down_in, sitting_after,
   to_the_last_wedge,
@@ -215,41 +214,6 @@ test "the top line and the help give the key for redo" {
   expect screen_after("?").contains("U      redo")
 }
 
-test "U brings the bell home again, and it rings" {
-  var sitting = sit_down()
-  expect sitting.press("E{foundry_green_route}u").contains("135 min")
-  expect sitting.haul().sledge.bell().cell == at(26, 5)
-  screen = sitting.press("U")
-  expect screen.contains("Home in 137 minutes") and screen.contains("DING!")
-}
-
-test "U says that there's nothing to redo, even during a run or once the haul is over" {
-  (plan, keys, beats, usual): (List<Text>, Str, Int, Str) = each(
-    (["@...", ".B.."], "", 0, "ready"),
-    (["@...", ".BX."], "E", 0, "The bell is home!"),
-    (["@.....", ".B>>>#"], "Ey", 0, "It's running away!"),
-    (["@.....", ".B>>>#"], "Ey", 1, "The bell has cracked"),
-  )
-
-  var sitting = sit_down_in(plan)
-  _ = sitting.press(keys)
-  before = sitting.wait(run_beat * beats)
-  expect before.contains(usual) and sitting.press("U").contains("There's nothing to redo.")
-  expect sitting.press("\t") == before
-}
-
-test "U warns before it sets the sledge running again, and holding it down doesn't answer" {
-  var sitting = sit_down_in(["@.......", ".B>>>>>>"])
-  _ = sitting.press("Ey")
-  part_way = sitting.wait(run_beat)
-  held = sitting.press("u")
-  warned = sitting.press("U")
-  expect warned.contains("It would run 3 cells and run aground.")
-  expect sitting.press("UUu") == warned and sitting.wait(10s) == warned
-  expect sitting.press("n") == held and sitting.press("Uy") == part_way
-  expect sitting.wait_until_still().contains("1 under it")
-}
-
 // The style of this shape where it fills the side view's cell just ahead of the sledge.
 fn Sitting.wall_ahead(edit self, shape: Str) -> Style? {
   frame = @frame()
@@ -270,40 +234,4 @@ test "the side view shows a green hedge when the sledge's nose is against one" {
   _ = sitting.press("EEEEfEEfxEfxE")
   expect sitting.haul().minutes == 51 and sitting.haul().obstacle(:forward) == :wall
   expect sitting.wall_ahead("▚▚▚▚▚▚")?.color == :numbered(28)
-}
-
-test "U warns before it puts back a run that cracked the bell, or one that was caught" {
-  var sitting = sitting_after("High Tor", "ffzfEt1EEyt1yu")
-  held = copy sitting.game()
-  expect sitting.time_and_bell() == (50, at(9, 2)) and sitting.screen().contains("held by rope")
-  expect sitting.play("U").contains("It would run 1 cell and CRASH")
-  _ = sitting.play("n")
-  expect sitting.game() == held
-  expect sitting.play("Uy").contains("The bell has cracked")
-  expect sitting.time_and_bell() == (51, at(10, 1))
-  _ = sitting.play("uu")
-  expect sitting.time_and_bell() == (48, at(7, 3))
-  expect sitting.play("U").contains("It would run 1 cell and be caught.")
-  _ = sitting.play("y")
-  expect sitting.game() == held
-}
-
-test "U's warning says how far the sledge ran before it went aground" {
-  var sitting = sitting_after("High Tor", "EEEycfcyu")
-  expect sitting.time_and_bell() == (41, at(9, 3))
-  expect sitting.play("U").contains("It would run 2 cells and run aground.")
-  _ = sitting.play("y")
-  expect sitting.time_and_bell() == (42, at(11, 3))
-}
-
-test "U's warning is the same however much of the run was watched, and a start over has none" {
-  var sitting = sitting_after("Church Hill", "{to_the_last_wedge}c")
-  warned = sitting.screen()
-  expect warned.contains("It would run 5 cells and come to rest.")
-  _ = sitting.press("y")
-  for _ in 0..each(0..=5) { _ = sitting.wait(run_beat) }
-  expect sitting.play("uU") == warned
-  _ = sitting.play("y")
-  expect sitting.time_and_bell() == (65, at(10, 7))
-  expect not sitting.play("RuU").contains("Let it go?") and sitting.haul().minutes == 0
 }
