@@ -1,10 +1,26 @@
 import ./map_view
 import ./scenes { haul_on, play }
+import ./sitting { Sitting, foundry_green_route, sit_down }
 
 fn picture(haul: Haul) -> List<Text> {
   var frame = Frame.new((columns, rows))
   draw(edit frame, haul)
   frame.text().lines().map(line => Text(line.trim_end()))
+}
+
+fn lane_or_house() -> Str { each(".", "#") }
+
+fn style_of(frame: Frame, row: Int, text: Str) -> Style? {
+  frame.runs()[row].first_where(run => run.text.contains(text))?.style
+}
+
+// The style of this shape where it fills the side view's cell just ahead of the sledge.
+fn Sitting.wall_ahead(edit self, shape: Str) -> Style? {
+  frame = @frame()
+  row = village.height + 2
+  ahead = frame.text().lines()[row].char_list()[24..30]
+  if ahead != shape.char_list() { return none }
+  frame.runs()[row].first_where(run => run.text.contains(shape))?.style
 }
 
 test "the rollers slip back a slot with each heave, and drop out behind" {
@@ -34,8 +50,6 @@ test "two walls that touch at a corner are drawn as a wall, and hide the log bey
   expect picture(haul)[log_row] == "      (o)   (o)   (o)(o)▒▒▒▒▒▒"
 }
 
-fn lane_or_house() -> Str { each(".", "#") }
-
 test "the first wall that's drawn ahead is where the founder's heaves would stop" {
   var haul = haul_on([
     "...@..",
@@ -56,10 +70,6 @@ test "the first wall that's drawn ahead is where the founder's heaves would stop
   }
 }
 
-fn style_of(frame: Frame, row: Int, text: Str) -> Style? {
-  frame.runs()[row].first_where(run => run.text.contains(text))?.style
-}
-
 test "the church, a hedge, water and a tree each have the shape and colors that the map gives them" {
   (mark, shape) = each(("C", "▓▓"), ("%", "▚▚"), ("w", "≈≈"), ("T", "♣♣"))
   haul = haul_on([".B.{mark}@"])
@@ -73,4 +83,17 @@ test "the church, a hedge, water and a tree each have the shape and colors that 
 test "each wall ahead has its own shape, and the map's edge is a hedge" {
   (lane, ahead) = each(("#T", "▒▒▒▒▒▒♣♣♣♣♣♣"), (".w", "      ≈≈≈≈≈≈"), ("C", "▓▓▓▓▓▓▚▚▚▚▚▚"))
   expect picture(haul_on(["@...", ".B.{lane}"]))[log_row].ends_with(ahead)
+}
+
+test "the side view shows the gray church ahead once the bell is home" {
+  var sitting = sit_down()
+  _ = sitting.press("E{foundry_green_route}uU")
+  expect sitting.wall_ahead("▓▓▓▓▓▓")?.color == :numbered(248)
+}
+
+test "the side view shows a green hedge when the sledge's nose is against one" {
+  var sitting = sit_down()
+  _ = sitting.press("EEEEfEEfxEfxE")
+  expect sitting.haul().minutes == 51 and sitting.haul().obstacle(:forward) == :wall
+  expect sitting.wall_ahead("▚▚▚▚▚▚")?.color == :numbered(28)
 }

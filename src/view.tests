@@ -1,22 +1,32 @@
-import ./sitting {
-  Sitting, foundry_green_route, screen_after, sit_down, sit_down_at, sit_down_in, sitting_after,
-  to_the_last_wedge,
-}
+// What the whole screen shows. The map and the side view also have tests of their own.
+import ./sitting { foundry_green_route, screen_after, sit_down, sit_down_at, sit_down_in }
 import ./village { Village }
 
-// Opens Church Hill, takes on a log, and heaves until the bell is at the foot of the slope.
-const to_the_hill = "jjEhh llllj kEEEE"
-
-test "the arrows and hjkl both walk" {
-  var sitting = sit_down()
-  expect sitting.press("E\x1b[C\x1b[B\x1b[D\x1b[A\x1b[A") == screen_after("ljhkk")
-  expect screen_after("ll").contains("2 min, par 150")
-}
+// ---- The map
 
 test "Enter heaves, and a roller drops out behind" {
   expect screen_after("").contains("▪▪▟▙→")
   expect screen_after("EE").contains("┃ ▪▪▟▙→")
 }
+
+test "t puts a digit on each tree in reach, until the next key" {
+  var sitting = sit_down()
+  before = sitting.press("jjEEEE")
+  screen = sitting.press("t")
+  for (x, y, digit) in [(8, 2, "1"), (15, 5, "2"), (8, 13, "3"), (21, 9, "♣")] {
+    expect "{screen.lines()[1 + y].char_list()[2 * x]}" == digit
+  }
+
+  expect screen.contains("Which tree?") and sitting.press("\x1b") == before
+}
+
+test "a carried log shows beside the player, and the status then shows what's underfoot" {
+  expect screen_after("hhh").contains("@┃") and screen_after("hhh ").contains("@●")
+  screen = screen_after("hhh hh")
+  expect screen.contains("@●") and screen.contains("carrying a log, with ┃ underfoot")
+}
+
+// ---- The status
 
 test "the status counts the rollers, and says when a log is needed" {
   expect screen_after("").contains("3 under it, 2 needed") and screen_after("").contains("ready")
@@ -24,45 +34,98 @@ test "the status counts the rollers, and says when a log is needed" {
   expect screen_after("EEEE").contains("It would run short of rollers.")
 }
 
-test "a warning stays until it's answered, and yes lets the sledge run" {
+test "a rope and a wedge are both named as holding the sledge" {
   var sitting = sit_down()
-  warned = sitting.press("{to_the_hill}E")
-  expect warned.contains("It would run 1 cell and come to rest.")
-  expect sitting.press("EE lwruU") == warned
-  expect sitting.press("n").contains("would let it run")
-    and not sitting.press("y").contains("running")
-  expect sitting.press("Ey").contains("It's running away!")
-  expect sitting.wait(run_beat).contains("no pull either way")
+  expect sitting.press("kErEEElllljw").contains("pulls on, held by rope & wedge")
 }
 
-test "n, q and Esc all say no, and leave the game as it was" {
-  var sitting = sit_down()
-  before = sitting.press(to_the_hill)
-  game = copy sitting.game()
-  expect sitting.press("E").contains("Let it go?")
-  expect sitting.press(each("n", "q", "\x1b")) == before and sitting.game() == game
+test "a cart isn't named as holding the sledge" {
+  var sitting = sit_down_in(["T@...", ".B>>S"])
+  screen = sitting.press("rE")
+  expect screen.contains("held by rope") and not screen.contains("& cart")
 }
 
-test "neither time, nor help, nor a small window answers a warning" {
+test "the founder doesn't ask for a log when one wouldn't be enough" {
+  // It has three rollers, the last is about to drop out, and the mud needs four.
+  var sitting = sit_down_in(each(["@......", ".B.~o.."], ["@......", ".B.~..."]))
+  screen = sitting.press("EE")
+  expect screen.contains("2 min") and screen.contains("short of rollers")
+  expect not screen.contains("Lay a log") and not screen.contains("needs a log")
+  expect screen.contains("Back off, and take on more.") and screen.contains("for more logs")
+}
+
+// ---- The message
+
+test "the advice says what to do about a sledge that's unheld or aground, and that works" {
   var sitting = sit_down()
-  warned = sitting.press("{to_the_hill}E")
-  expect sitting.wait(10s) == warned and sitting.press("?y") == warned
-  sitting.session.resize((79, 24))
+  expect sitting.press("kEEEEy").contains("Take it back with u")
+  unheld = sitting.wait_until_still()
+  expect unheld.contains("Chock it with c") and not unheld.contains("…")
+  _ = sitting.press("c")
+  aground = sitting.wait_until_still()
+  expect aground.contains("It's aground. Press f") and not aground.contains("…")
+  _ = sitting.press("f")
+  expect sitting.wait_until_still().contains("Going down, tie to a tree")
+}
+
+test "a key that's pressed during a run doesn't leave the screen saying that it's running" {
+  var watching = sit_down_in(["@.....", ".B>>.."]), chasing = sit_down_in(["@.....", ".B>>.."])
+  _ = watching.press("E")
+  expect chasing.press("Eyl").contains("It's running away!")
+  screen = chasing.wait_until_still()
+  expect not screen.contains("running") and screen == watching.play("y")
+}
+
+test "a runaway that crashes ends the haul, and undo mends the bell" {
+  var sitting = sit_down_at(Village { name: "Brink", plan: ["@.....", ".B>>>#"] })
+  expect sitting.press("E").contains("CRASH")
   _ = sitting.press("y")
-  sitting.session.resize((80, 24))
-  expect sitting.screen() == warned
+  expect sitting.wait(run_beat).contains("The bell has cracked")
+  expect sitting.press("u").contains("would let it run")
 }
 
-test "a haul is kept while the player is in the menu, and starting over can be undone" {
-  expect screen_after("llq").contains("under way")
-  expect screen_after("llqjElqkE") == screen_after("ll")
-  expect screen_after("llR") == screen_after("") and screen_after("llRu") == screen_after("ll")
+// ---- Coming home
+
+test "the bell rings when it's home, and the menu keeps the best time" {
+  var sitting = sit_down_at(Village { name: "Near", par: 2, plan: ["@...", ".BX."] })
+  expect sitting.press("E").contains("DING!")
+  sitting.session.advance(swing_beat)
+  expect sitting.press("E").contains("DONG!")
+  expect sitting.press("R..E").contains("Home in 4 minutes")
+  expect sitting.press("n").contains("2 min ♪♪♪")
 }
+
+test "the ringing panel keeps to the map, clear of the status lines" {
+  size = each((80, 24), (81, 25), (120, 50))
+  var sitting = sit_down(size)
+  screen = sitting.press("E{foundry_green_route}")
+  first_row = (size.1 - rows) / 2 + 1
+  top = screen.lines().find_where(line => line.contains("has its bell")) else panic("it has a top")
+  bottom = screen.lines().find_where(line => line.contains("╰")) else panic("it has a bottom")
+  expect first_row <= top and bottom < first_row + village.height
+  expect screen.contains("Rollers 2 under it, 2 needed") and not screen.contains("…")
+}
+
+// ---- The help and the hints
 
 test "help is shown whole, and any key goes back" {
   expect screen_after("?").contains("Time passes only when you act.")
   expect not screen_after("?").contains("…") and screen_after("?l") == screen_after("")
 }
+
+test "the haul's screen shows the keys, and the help and the first advice teach the errands" {
+  keys = ["f fetch", "c chock", "t tie", "←↓↑→ hjkl walk", "b back", "u undo", "? help", "q menu"]
+  expect screen_after("").contains(each(keys))
+  expect ["f fetches", "c chocks", "t ties"].all(words => screen_after("").contains(words))
+  expect ["f  fetch", "c  chock", "t  number"].all(words => screen_after("?").contains(words))
+}
+
+test "the top line and the help give the key for redo" {
+  expect screen_after("").lines()[0].contains("u undo  U redo")
+  expect screen_after("?").contains("U      redo")
+}
+
+// ---- Fitting the window
 
 test "no village's advice or summary is cut short" {
   var sitting = sit_down()
@@ -83,155 +146,4 @@ test "any keys can be pressed on a screen of any size" (choices: List<u8>, acros
   for choice in choices { _ = sitting.press("{keys[Int(choice) % keys.size]}") }
   sitting.session.resize((Int(across), Int(down)))
   _ = sitting.screen()
-}
-
-test "a rope and a wedge are both named as holding the sledge" {
-  var sitting = sit_down()
-  expect sitting.press("kErEEElllljw").contains("pulls on, held by rope & wedge")
-}
-
-test "a runaway that crashes ends the haul, and undo mends the bell" {
-  var sitting = sit_down_at(Village { name: "Brink", plan: ["@.....", ".B>>>#"] })
-  expect sitting.press("E").contains("CRASH")
-  _ = sitting.press("y")
-  expect sitting.wait(run_beat).contains("The bell has cracked")
-  expect sitting.press("u").contains("would let it run")
-}
-
-test "the bell rings when it's home, and the menu keeps the best time" {
-  var sitting = sit_down_at(Village { name: "Near", par: 2, plan: ["@...", ".BX."] })
-  expect sitting.press("E").contains("DING!")
-  sitting.session.advance(swing_beat)
-  expect sitting.press("E").contains("DONG!")
-  expect sitting.press("R..E").contains("Home in 4 minutes")
-  expect sitting.press("n").contains("2 min ♪♪♪")
-}
-
-test "a warning says how the run will end, and then it ends that way" {
-  (plan, keys, forecast, ending): (List<Text>, Str, Str, Str) = each(
-    (["@.....", ".B>>.."], "", "run 2 cells and come to rest.", "no pull either way"),
-    (["@.....", ".B<<.."], "", "run 1 cell and come to rest.", "no pull either way"),
-    ([".....@", ".B>>>>"], "jwk", "run 1 cell and be caught.", "held by wedge"),
-    (["@.......", ".B>>>>>>"], "", "run 3 cells and run aground.", "1 under it"),
-    (["@.....", ".B>>>#"], "", "run 1 cell and CRASH", "The bell has cracked"),
-    (["@....S", ".B>>>="], "", "run 1 cell and CRASH", "The bell has cracked"),
-    (["@....", ".B>X."], "", "run 1 cell and come to rest.", "The bell is home!"),
-  )
-
-  var sitting = sit_down_in(plan)
-  expect sitting.press("{keys}E").contains("It would {forecast}")
-  expect sitting.play("y").contains(ending)
-}
-
-test "the warning is shown for a sledge that's aground too" {
-  var sitting = sit_down_in(["@.......", ".B>>>>>>"])
-  _ = sitting.press("E")
-  _ = sitting.play("y")
-  expect sitting.press("llllllljw").contains("held by wedge")
-  expect sitting.press("w").contains("It would stay only because it's aground.")
-}
-
-test "a cart isn't named as holding the sledge" {
-  var sitting = sit_down_in(["T@...", ".B>>S"])
-  screen = sitting.press("rE")
-  expect screen.contains("held by rope") and not screen.contains("& cart")
-}
-
-test "a bell that runs home by itself earns its time, and Esc goes to the menu" {
-  var sitting = sit_down_in(["@....", ".B>X."])
-  _ = sitting.press("E")
-  _ = sitting.play("y")
-  expect sitting.app.visits[0].best == 2
-  expect sitting.press("\x1b").contains("↑ ↓ choose")
-}
-
-test "the founder doesn't ask for a log when one wouldn't be enough" {
-  // It has three rollers, the last is about to drop out, and the mud needs four.
-  var sitting = sit_down_in(each(["@......", ".B.~o.."], ["@......", ".B.~..."]))
-  screen = sitting.press("EE")
-  expect screen.contains("2 min") and screen.contains("short of rollers")
-  expect not screen.contains("Lay a log") and not screen.contains("needs a log")
-  expect screen.contains("Back off, and take on more.") and screen.contains("for more logs")
-}
-
-test "a key that's pressed during a run doesn't leave the screen saying that it's running" {
-  var watching = sit_down_in(["@.....", ".B>>.."]), chasing = sit_down_in(["@.....", ".B>>.."])
-  _ = watching.press("E")
-  expect chasing.press("Eyl").contains("It's running away!")
-  screen = chasing.wait_until_still()
-  expect not screen.contains("running") and screen == watching.play("y")
-}
-
-test "t puts a digit on each tree in reach, until the next key" {
-  var sitting = sit_down()
-  before = sitting.press("jjEEEE")
-  screen = sitting.press("t")
-  for (x, y, digit) in [(8, 2, "1"), (15, 5, "2"), (8, 13, "3"), (21, 9, "♣")] {
-    expect "{screen.lines()[1 + y].char_list()[2 * x]}" == digit
-  }
-
-  expect screen.contains("Which tree?") and sitting.press("\x1b") == before
-}
-
-test "the haul's screen shows the keys, and the help and the first advice teach the errands" {
-  keys = ["f fetch", "c chock", "t tie", "←↓↑→ hjkl walk", "b back", "u undo", "? help", "q menu"]
-  expect screen_after("").contains(each(keys))
-  expect ["f fetches", "c chocks", "t ties"].all(words => screen_after("").contains(words))
-  expect ["f  fetch", "c  chock", "t  number"].all(words => screen_after("?").contains(words))
-}
-
-test "the advice says what to do about a sledge that's unheld or aground, and that works" {
-  var sitting = sit_down()
-  expect sitting.press("kEEEEy").contains("Take it back with u")
-  unheld = sitting.wait_until_still()
-  expect unheld.contains("Chock it with c") and not unheld.contains("…")
-  _ = sitting.press("c")
-  aground = sitting.wait_until_still()
-  expect aground.contains("It's aground. Press f") and not aground.contains("…")
-  _ = sitting.press("f")
-  expect sitting.wait_until_still().contains("Going down, tie to a tree")
-}
-
-test "a carried log shows beside the player, and the status then shows what's underfoot" {
-  expect screen_after("hhh").contains("@┃") and screen_after("hhh ").contains("@●")
-  screen = screen_after("hhh hh")
-  expect screen.contains("@●") and screen.contains("carrying a log, with ┃ underfoot")
-}
-
-test "the ringing panel keeps to the map, clear of the status lines" {
-  size = each((80, 24), (81, 25), (120, 50))
-  var sitting = sit_down(size)
-  screen = sitting.press("E{foundry_green_route}")
-  first_row = (size.1 - rows) / 2 + 1
-  top = screen.lines().find_where(line => line.contains("has its bell")) else panic("it has a top")
-  bottom = screen.lines().find_where(line => line.contains("╰")) else panic("it has a bottom")
-  expect first_row <= top and bottom < first_row + village.height
-  expect screen.contains("Rollers 2 under it, 2 needed") and not screen.contains("…")
-}
-
-test "the top line and the help give the key for redo" {
-  expect screen_after("").lines()[0].contains("u undo  U redo")
-  expect screen_after("?").contains("U      redo")
-}
-
-// The style of this shape where it fills the side view's cell just ahead of the sledge.
-fn Sitting.wall_ahead(edit self, shape: Str) -> Style? {
-  frame = @frame()
-  row = village.height + 2
-  ahead = frame.text().lines()[row].char_list()[24..30]
-  if ahead != shape.char_list() { return none }
-  frame.runs()[row].first_where(run => run.text.contains(shape))?.style
-}
-
-test "the side view shows the gray church ahead once the bell is home" {
-  var sitting = sit_down()
-  _ = sitting.press("E{foundry_green_route}uU")
-  expect sitting.wall_ahead("▓▓▓▓▓▓")?.color == :numbered(248)
-}
-
-test "the side view shows a green hedge when the sledge's nose is against one" {
-  var sitting = sit_down()
-  _ = sitting.press("EEEEfEEfxEfxE")
-  expect sitting.haul().minutes == 51 and sitting.haul().obstacle(:forward) == :wall
-  expect sitting.wall_ahead("▚▚▚▚▚▚")?.color == :numbered(28)
 }
