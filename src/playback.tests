@@ -2,7 +2,7 @@
 import ./sitting {
   Sitting, foundry_green_route, screen_after, sit_down, sit_down_in, to_the_last_wedge,
 }
-import ./view { next_frame, run_beat }
+import ./view { next_frame }
 
 // Lets each timer fire when it's due, and returns the minutes on the screen at each step of a walk.
 fn Sitting.follow_walk(edit self) -> List<Int> {
@@ -78,7 +78,7 @@ test "a warning isn't seen behind the help, or in a window that's too small" {
   var sitting = sit_down()
   _ = sitting.press("jjE{to_the_last_wedge}c")
   if each(true, false) { _ = sitting.press("?") } else { sitting.session.resize((79, 24)) }
-  for _ in 0..9 { _ = sitting.wait(run_beat) }
+  _ = sitting.wait_beats(9)
   sitting.session.resize((80, 24))
   expect sitting.press("yy").contains("Let it go?")
 }

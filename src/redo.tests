@@ -268,7 +268,7 @@ test "U's warning is the same however much of the run was watched, and a start o
   warned = sitting.screen()
   expect warned.contains("It would run 5 cells and come to rest.")
   _ = sitting.press("y")
-  for _ in 0..each(0..=5) { _ = sitting.wait(run_beat) }
+  _ = sitting.wait_beats(each(0..=5))
   expect sitting.play("uU") == warned
   _ = sitting.play("y")
   expect sitting.time_and_bell() == (65, at(10, 7))

@@ -4,7 +4,7 @@
 // - `wait` lets time pass, and draws one frame at the end of it.
 // - `play` presses one key at a time, and lets each walk and run end before the next.
 import extra/term_ui as ui
-import extra/tui { Frame }
+import extra/tui { Frame, Style }
 import ./app { App }
 import ./game { Game }
 import ./grid { Cell }
@@ -60,6 +60,11 @@ pub fn Sitting.frame(edit self) -> Frame {
 
 pub fn Sitting.screen(edit self) -> Text { @frame().text() }
 
+// The style of the first text like this on the screen.
+pub fn Sitting.style_of(edit self, text: Str) -> Style? {
+  @frame().runs().flat_map(row => row).first_where(run => run.text.contains(text))?.style
+}
+
 pub fn Sitting.press(edit self, keys: Str) -> Text {
   @session.send_keys(keys.replace("E", "\r"), uses_alt: false)
   @screen()
@@ -67,6 +72,12 @@ pub fn Sitting.press(edit self, keys: Str) -> Text {
 
 pub fn Sitting.wait(edit self, time: Duration) -> Text {
   @session.advance(time)
+  @screen()
+}
+
+// A single `wait` lets each timer fire only once, so this draws a frame at every beat of a run.
+pub fn Sitting.wait_beats(edit self, beats: Int) -> Text {
+  for _ in 0..beats { _ = @wait(view.run_beat) }
   @screen()
 }
 

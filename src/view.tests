@@ -1,5 +1,7 @@
 // What the whole screen shows. The map and the side view also have tests of their own.
-import ./sitting { foundry_green_route, screen_after, sit_down, sit_down_at, sit_down_in }
+import ./sitting {
+  foundry_green_route, screen_after, sit_down, sit_down_at, sit_down_in, sitting_after,
+}
 import ./village { Village }
 
 // ---- The map
@@ -52,6 +54,37 @@ test "the founder doesn't ask for a log when one wouldn't be enough" {
   expect screen.contains("2 min") and screen.contains("short of rollers")
   expect not screen.contains("Lay a log") and not screen.contains("needs a log")
   expect screen.contains("Back off, and take on more.") and screen.contains("for more logs")
+}
+
+test "a sledge that's aground and unheld shows both in the color of a caution" {
+  var sitting = sitting_after("High Tor", "EEEy")
+  screen = sitting.screen()
+  expect screen.contains(" 6 min")
+  expect screen.contains("Slope   pulls on, NOT HELD") and screen.contains("Heave   aground")
+  expect sitting.style_of("NOT HELD") == caution and sitting.style_of("aground") == caution
+  expect sitting.play("E").contains("It's aground. Walk into the sledge with a log to jack it up.")
+}
+
+test "a heave that's ready is in the usual color" {
+  var sitting = sitting_after("Foundry Green", "")
+  expect sitting.style_of("ready") == Style {}
+}
+
+test "the status says what stops a heave, and asking for one says why and takes no time" {
+  (name, keys, minutes, status_line, reason) = each(
+    (
+      "High Tor",
+      "t1EEEfEEfEEE",
+      41,
+      "the rope is at its end",
+      "The rope is at its end. Get another hold on the sledge, and untie it.",
+    ),
+    ("Foundry Green", "EEEfEEfxEfxE", 51, "blocked", "The sledge can't go any further that way."),
+  )
+
+  var sitting = sitting_after(name, keys)
+  expect sitting.haul().minutes == minutes and sitting.screen().contains("Heave   {status_line}")
+  expect sitting.play("E").contains(reason) and sitting.haul().minutes == minutes
 }
 
 // ---- The message
