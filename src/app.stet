@@ -1,7 +1,7 @@
 // Which page is showing, and what each key does there.
 import extra/tui { Key }
-import ./errand { Errand, numbered_trees }
-import ./game { Change, Game }
+import ./errand { Errand, ErrandRefusal, numbered_trees }
+import ./game { Change, Game, NothingToRedo }
 import ./grid { Cell }
 import ./haul { Action, Haul, Refusal }
 import ./playback { Playback }
@@ -13,6 +13,9 @@ pub type Page = menu | haul
 
 // A village keeps its haul while the player is elsewhere. `best` is the quickest that was finished.
 pub data Visit { game: Game, best: Int? = none }
+
+// Why a key did nothing.
+pub type KeyRefusal = action(Refusal) | errand(ErrandRefusal) | nothing_to_redo
 
 pub type App {
   pub readonly visits: List<Visit>,
@@ -26,7 +29,7 @@ pub type App {
   // Whether an errand has brought a warning that hasn't been on the screen yet.
   pub readonly is_warning_unseen: Bool = false,
   // Why the last key did nothing.
-  pub readonly refusal: Refusal? = none,
+  pub readonly refusal: KeyRefusal? = none,
   pub readonly has_quit: Bool = false,
 }
   // A warning can't be left behind in a village that isn't on the screen.
@@ -264,7 +267,7 @@ fn App.press_in_haul(edit self, key: Key) {
     :char('c') => @send_on(:chock)
     :char('t') => @number_trees()
     :char('u') | :backspace => game.undo()
-    :char('U') => game.redo() catch reason { @refusal = reason }
+    :char('U') => game.redo() catch NothingToRedo(_) { @refusal = :nothing_to_redo }
     :char('R') => game.start_over()
     :char('q') | :escape => @page = :menu
     :char('n') if game.haul.is_home() => {
@@ -272,7 +275,7 @@ fn App.press_in_haul(edit self, key: Key) {
       @move_selection(1)
     }
     else => if action_for(key) is some(action) {
-      game.request(action) catch reason { @refusal = reason }
+      game.request(action) catch reason { @refusal = :action(reason) }
     }
   }
 }
@@ -280,8 +283,12 @@ fn App.press_in_haul(edit self, key: Key) {
 fn App.number_trees(edit self) {
   proved require @page is :haul and every visit in @visits { visit.game.warning is none }
 
-  @trees = numbered_trees(@game().haul) catch reason {
-    @refusal = reason
+  @trees = numbered_trees(@game().haul) catch failure {
+    @refusal = match failure {
+      Refusal(reason) => :action(reason)
+      ErrandRefusal(reason) => :errand(reason)
+    }
+
     return
   }
 }
@@ -300,8 +307,12 @@ fn App.send_on(edit self, errand: Errand) {
   proved require @page is :haul and @trees.is_empty()
 
   edit game = @visits[@selected].game
-  steps = game.send_on(errand) catch reason {
-    @refusal = reason
+  steps = game.send_on(errand) catch failure {
+    @refusal = match failure {
+      Refusal(reason) => :action(reason)
+      ErrandRefusal(reason) => :errand(reason)
+    }
+
     return
   }
 

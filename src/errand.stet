@@ -5,10 +5,21 @@ import ./route { RuledOut }
 import ./sledge { length }
 import ./terms
 
-const max_minutes = 300
+pub const max_minutes = 300
 const max_wait_minutes = 10
 
 pub type Errand = fetch | chock | rope(tree: Cell)
+
+// Why an errand can't be done. It can also fail with the `Refusal` of an action that it needs.
+pub type ErrandRefusal =
+  | no_spare_log
+  | no_bare_dot
+  | no_pull
+  | no_tree_in_reach
+  | no_way_there
+  | cart_shut_in
+  | hands_full
+  | too_long
 
 // One of an errand's actions, and the haul just before it.
 pub data Step { before: Haul, action: Action }
@@ -54,7 +65,7 @@ pub fn plan(start: Haul, errand: Errand) -> Trip {
     action = next_action else continue
     after = end.after(action)
     if after.is_released_since(end) { return Trip { steps, end, warning: after } }
-    if after.minutes - start.minutes > max_minutes { fail Refusal.too_long }
+    if after.minutes - start.minutes > max_minutes { fail ErrandRefusal.too_long }
     steps.push(Step { before: replace(edit end, after), action })
     if has_arrived and task.is_last { return Trip { steps, end } }
   }
@@ -64,7 +75,7 @@ pub fn plan(start: Haul, errand: Errand) -> Trip {
 pub fn numbered_trees(haul: Haul) -> List<Cell> {
   haul.check_in_play()
   trees = haul.trees_in_reach()
-  if trees.is_empty() { fail Refusal.no_tree_in_reach }
+  if trees.is_empty() { fail ErrandRefusal.no_tree_in_reach }
   trees.first_items(9)
 }
 
@@ -93,7 +104,11 @@ fn comes_free(haul: Haul, cell: Cell) -> Bool {
 
 fn nearest(haul: Haul, cells: [Cell], ruled_out: RuledOut) -> Cell {
   if route.nearest(haul, cells, ruled_out) is some(cell) { return cell }
-  fail if route.nearest(haul, cells) is none { Refusal.no_way_there } else { Refusal.cart_shut_in }
+  fail if route.nearest(haul, cells) is none {
+    ErrandRefusal.no_way_there
+  } else {
+    ErrandRefusal.cart_shut_in
+  }
 }
 
 fn next_task(haul: Haul, errand: Errand, ruled_out: RuledOut) -> Task {
@@ -121,12 +136,13 @@ fn lift_spare_log(haul: Haul, ruled_out: RuledOut) -> Task {
 
   // Logs on the dots are no use to a sledge that's aground.
   spare = if off_dots.is_empty() and not haul.has_enough_rollers() { free } else { off_dots }
-  if spare.is_empty() { fail Refusal.no_spare_log }
+  if spare.is_empty() { fail ErrandRefusal.no_spare_log }
   Task { cell: nearest(haul, spare, ruled_out), action: :lift_or_lay }
 }
 
 fn lay_on_bare_dot(haul: Haul, ruled_out: RuledOut) -> Task {
-  dot = dots(haul).first_where(cell => haul.log_at(cell) is none) else fail Refusal.no_bare_dot
+  dot = dots(haul).first_where(cell => haul.log_at(cell) is none)
+    else fail ErrandRefusal.no_bare_dot
   Task { cell: nearest(haul, [dot], ruled_out), action: :lift_or_lay, is_last: true }
 }
 
@@ -140,8 +156,8 @@ fn jack_up(haul: Haul, ruled_out: RuledOut) -> Task {
 }
 
 fn chock(haul: Haul, ruled_out: RuledOut) -> Task {
-  way = haul.downhill() else fail Refusal.no_pull
-  below = haul.sledge.next_cell(way) else fail Refusal.no_way_there
+  way = haul.downhill() else fail ErrandRefusal.no_pull
+  below = haul.sledge.next_cell(way) else fail ErrandRefusal.no_way_there
   if not haul.wedges.has(below) and haul.spare_wedges() == 0 {
     if haul.wedges.is_empty() { fail Refusal.no_wedge_left }
     return Task { cell: nearest(haul, haul.wedges, ruled_out), action: :wedge }
@@ -151,7 +167,7 @@ fn chock(haul: Haul, ruled_out: RuledOut) -> Task {
   if haul.log_at(cell) is none { return Task { cell, action: :wedge, is_last: true } }
 
   // Until the player gets there, a cart may still knock the log away.
-  if haul.is_carrying and haul.player == cell { fail Refusal.hands_full }
+  if haul.is_carrying and haul.player == cell { fail ErrandRefusal.hands_full }
   Task { cell, action: :lift_or_lay }
 }
 

@@ -1,5 +1,6 @@
 // What errands do, on small plans and in the villages. errand_model.tests compares them with a slow
 // model, and playback.tests has how they're shown.
+import ./app { KeyRefusal }
 import ./game { Forecast }
 import ./scenes {
   actions, at, foreseen, game_after, haul_on, play, roped_slope, run_out, village_named,
@@ -70,7 +71,7 @@ test "f fetches until no log is spare, and each u takes back a whole errand" {
   expect sitting.time_and_place() == (21, at(9, 9)) and sitting.has_log(9, 9)
   before = copy sitting.game()
   _ = sitting.play("f")
-  expect sitting.app.refusal == :no_spare_log and sitting.game() == before
+  expect sitting.app.refusal == :errand(:no_spare_log) and sitting.game() == before
   _ = sitting.play("u")
   expect sitting.time_and_place() == (8, at(8, 9))
   _ = sitting.play("u")
@@ -124,7 +125,7 @@ test "once c has set a wedge, f jacks the sledge up with no warning" {
   expect sitting.haul().sledge.roller_count() == 2
   before = copy sitting.game()
   _ = sitting.play("f")
-  expect sitting.app.refusal == :no_bare_dot and sitting.game() == before
+  expect sitting.app.refusal == :errand(:no_bare_dot) and sitting.game() == before
 }
 
 test "f jacks the sledge up when it's told to, though every loose log is on the dots" {
@@ -391,7 +392,7 @@ test "no errand starts during a run, or once the haul is over" {
 }
 
 test "in Foundry Green there's no pull to chock against, and no rope to tie" {
-  (keys, reason): (Str, Refusal) = each(("c", :no_pull), ("t1", :no_rope_left))
+  (keys, reason): (Str, KeyRefusal) = each(("c", :errand(:no_pull)), ("t1", :action(:no_rope_left)))
   sitting = sitting_after("Foundry Green", keys)
   expect sitting.app.refusal == reason
     and sitting.game() == sitting_after("Foundry Green", "").game()
@@ -433,7 +434,7 @@ const headlong = Habits {
 // No walk in a village takes hours, and a wait is only worth it if a cart then makes way.
 fn expect_no_idle_wait(haul: Haul) {
   trip = plan(haul, :fetch) catch reason {
-    expect reason != :too_long
+    expect reason is not ErrandRefusal(:too_long)
     return
   }
 

@@ -1,6 +1,6 @@
 // Compares errands, in random play, with a slow model that's written from NOTES.md. The model finds
 // its own way by the marks on the plan, and can only ask the game for ordinary actions.
-import ./errand { Errand }
+import ./errand { Errand, ErrandRefusal }
 import ./game { Change, Game }
 import ./grid { Cell, Side }
 import ./haul { Action, Haul }
@@ -182,7 +182,7 @@ fn compare(before: Game, errand: Errand) -> Outcome {
   outcome = by_hand(edit model, errand)
   if outcome is :shut_in | :refused {
     _ = game.send_on(errand) catch reason {
-      expect game == before and (reason is :cart_shut_in) == (outcome is :shut_in)
+      expect game == before and (reason is ErrandRefusal(:cart_shut_in)) == (outcome is :shut_in)
       return outcome
     }
 

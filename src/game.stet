@@ -1,7 +1,7 @@
 // Stands between the player and a haul. It warns before the last restraint is released, and can
 // take actions back and put them back.
 import ./errand { Errand, Step, plan }
-import ./haul { Action, Haul, Refusal }
+import ./haul { Action, Haul }
 import ./terms
 import ./village { Village }
 
@@ -11,6 +11,8 @@ pub data Warning { after: Haul, forecast: Forecast, is_for_redo: Bool = false }
 // An action, an errand or a start over. `haul` is where undoing or redoing it leads. It keeps the
 // forecast of any warning that it had, since a haul doesn't show how far the sledge has run.
 pub data Change { haul: Haul, warned_of: Forecast? = none }
+
+pub data NothingToRedo {}
 
 pub type Game {
   pub readonly haul: Haul,
@@ -149,7 +151,7 @@ pub fn Game.redo(edit self) {
   // It warns just when the player was warned, and of the same thing.
   claim if succeeds { @warning?.forecast == (old @undone).last()?.warned_of }
 
-  change = @undone.last() else fail Refusal.nothing_to_redo
+  change = @undone.last() else fail NothingToRedo {}
   @warning = none
   if change.warned_of is some(first) {
     @warning = Warning { after: change.haul, forecast: first, is_for_redo: true }

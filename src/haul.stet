@@ -21,7 +21,7 @@ pub table Turn | eighths: Int {
 // What can stand in the sledge's way.
 pub type Obstacle = wall | wedge | log_end_on | cart
 
-// Why an action, an errand or a redo can't be done. A refusal changes nothing and takes no time.
+// Why an action can't be done. A refusal changes nothing and takes no time.
 pub type Refusal =
   | no_way_through
   | no_log_here
@@ -37,15 +37,6 @@ pub type Refusal =
   | needs_more_logs  // Not even then.
   | running
   | over
-  | no_spare_log
-  | no_bare_dot
-  | no_pull
-  | no_tree_in_reach
-  | no_way_there
-  | cart_shut_in
-  | hands_full
-  | too_long
-  | nothing_to_redo
 
 pub type Haul {
   pub readonly village: Frozen<Village>,

@@ -1,5 +1,5 @@
 // Undo, redo and starting over. redo_model.tests compares them with a plain model.
-import ./game { Forecast, Game }
+import ./game { Forecast, Game, NothingToRedo }
 import ./scenes { at, finish_run, foreseen, game_after, haul_on, request_each, roped_slope }
 import ./sitting {
   Sitting, foundry_green_route, sit_down, sit_down_in, sitting_after, to_the_last_wedge,
@@ -37,7 +37,7 @@ test "redo puts back each undo, the latest first, and undo takes back a redo" {
   expect game == undone_once
   game.redo()
   expect game == done
-  expect game.redo() fails :nothing_to_redo
+  expect game.redo() fails NothingToRedo {}
   expect game == done
   game.undo()
   expect game == undone_once
@@ -140,7 +140,7 @@ test "a key that does nothing to the haul forgets nothing" {
 
 test "a refused errand keeps the redo, and waiting a minute forgets it" {
   var sitting = sitting_after("Foundry Green", "ffuc")
-  expect sitting.haul().minutes == 8 and sitting.app.refusal == :no_pull
+  expect sitting.haul().minutes == 8 and sitting.app.refusal == :errand(:no_pull)
   _ = sitting.play("U")
   expect sitting.haul().minutes == 21
   _ = sitting.play("u.")
@@ -192,7 +192,7 @@ test "an action's warning forgets the redo at yes, and not at no" {
   expect game == before
   request_each(edit game, "r")
   game.confirm()
-  expect game.redo() fails :nothing_to_redo
+  expect game.redo() fails NothingToRedo {}
 }
 
 // ---- U's warning

@@ -203,11 +203,10 @@ fn message(app: App) {
   } else if app.game().warning is some(warning) {
     ui.label(words.warning(warning.forecast), style: alarm)
     ui.label("Let it go?  y yes  n no", style: alarm)
-  } else if app.refusal == :nothing_to_redo {
-    // Unlike the other refusals, this isn't explained by a run or by the haul being over.
-    ui.label(words.refusal(:nothing_to_redo), style: caution)
+  } else if app.refusal is some(refused) and words.refusal(refused) is some(reason) {
+    ui.label(reason, style: caution)
   } else if app.game().haul.is_running() {
-    ui.label(words.refusal(:running), style: alarm)
+    ui.label(words.running, style: alarm)
     ui.label(words.advice(app.game().haul))
   } else if app.game().haul.is_cracked {
     ui.label("The bell has cracked, and the founder isn't speaking to you.", style: alarm)
@@ -219,8 +218,6 @@ fn message(app: App) {
       "Which tree? Press its digit to tie or untie there. Any other key cancels.",
       style: strong,
     )
-  } else if app.refusal is some(reason) {
-    ui.label(words.refusal(reason), style: caution)
   } else {
     ui.text(words.advice(app.game().haul))
   }

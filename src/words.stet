@@ -1,4 +1,6 @@
 // What the game says to the player.
+import ./app { KeyRefusal }
+import ./errand { ErrandRefusal, max_minutes }
 import ./game { Forecast, Game, Stop }
 import ./haul { Haul, Obstacle, Refusal, rope_length }
 
@@ -39,7 +41,17 @@ pub fn peals(minutes: Int, par: Int) -> Str {
 
 expect [100, 101, 150, 151].map(minutes => peals(minutes, 100).char_count()) == [3, 2, 2, 1]
 
-pub table refusal(reason: Refusal) -> Str {
+// Returns none if the screen already gives the reason, by saying that it's running, cracked or
+// home.
+pub fn refusal(refused: KeyRefusal) -> Str? {
+  match refused {
+    :action(reason) => action_refusal(reason)
+    :errand(reason) => errand_refusal(reason)
+    :nothing_to_redo => "There's nothing to redo."
+  }
+}
+
+table action_refusal(reason: Refusal) -> Str? {
   :no_way_through       => "You can't get through there."
   :no_log_here          => "There's no log at your feet."
   :cell_taken           => "There's already something lying here."
@@ -55,18 +67,23 @@ pub table refusal(reason: Refusal) -> Str {
   :grounded             => "It's aground. Walk into the sledge with a log to jack it up."
   :needs_a_log          => "It would run short of rollers. Lay a log just in its path."
   :needs_more_logs      => "It would run short of rollers even with a log. Back off, and take on more."
-  :running              => "It's running away!"
-  :over                 => "This haul is over."
-  :no_spare_log         => "No log is spare. Those on the dots or holding the sledge stay put."
-  :no_bare_dot          => "There's no bare dot to lay a log on."
-  :no_pull              => "Nothing pulls the sledge, so there's nowhere to chock it."
-  :no_tree_in_reach     => "No tree is within a rope's reach of the bell."
-  :no_way_there         => "There's no way for you to get there."
-  :cart_shut_in         => "A cart is shut in, and there's no way round it."
-  :hands_full           => "A log lies where the wedge goes, and your hands are full. Lay yours down."
-  :too_long             => "That errand would take over 300 minutes."
-  :nothing_to_redo      => "There's nothing to redo."
+  :running or :over     => none
 }
+
+const too_long = "That errand would take over {max_minutes} minutes."
+
+table errand_refusal(reason: ErrandRefusal) -> Str {
+  :no_spare_log     => "No log is spare. Those on the dots or holding the sledge stay put."
+  :no_bare_dot      => "There's no bare dot to lay a log on."
+  :no_pull          => "Nothing pulls the sledge, so there's nowhere to chock it."
+  :no_tree_in_reach => "No tree is within a rope's reach of the bell."
+  :no_way_there     => "There's no way for you to get there."
+  :cart_shut_in     => "A cart is shut in, and there's no way round it."
+  :hands_full       => "A log lies where the wedge goes, and your hands are full. Lay yours down."
+  :too_long         => too_long
+}
+
+pub const running = "It's running away!"
 
 table stop_words(stop: Stop) -> Str {
   :level    => "come to rest"
