@@ -43,9 +43,7 @@ pub fn show(edit app: App) {
   ui.with_size((room_across, room_down) => {
     // The game stands still while it doesn't fit, since a warning could be out of sight.
     if room_across < columns or room_down < rows {
-      ui.text(
-        "The village needs {columns} columns and {rows} rows. Enlarge the window, or press q to quit."
-      )
+      ui.text(words.too_small(columns, rows))
       if ui.is_pressed(:char('q')) { ui.quit() }
       return
     }
@@ -94,7 +92,7 @@ fn menu_screen(app: App) {
     })
 
     ui.spacer()
-    ui.label("↑ ↓ choose  Enter haul  ? help  q quit", style: muted, align: :center)
+    ui.label(words.menu_keys, style: muted, align: :center)
   })
 }
 
@@ -118,7 +116,7 @@ fn menu_row(visit: Visit, is_selected: Bool) {
 fn help_screen() {
   ui.text(words.help)
   ui.spacer()
-  ui.label("Press any key to go back.", style: muted)
+  ui.label(words.help_keys, style: muted)
 }
 
 fn ringing(haul: Haul) {
@@ -129,7 +127,7 @@ fn ringing(haul: Haul) {
     }
 
     ui.label("")
-    ui.label("Home in {haul.minutes} minutes, against a par of {haul.village.par}.")
+    ui.label(words.time_taken(haul))
     ui.label(words.peals(haul.minutes, haul.village.par), style: bronze, align: :center)
   }))
 }
@@ -138,7 +136,7 @@ fn haul_screen(app: App) {
   haul = app.shown_haul()
   ui.row(() => {
     ui.label(haul.village.name, style: strong, width: :fixed(16))
-    ui.label("u undo  U redo  ? help  q menu", style: muted)
+    ui.label(words.game_keys, style: muted)
 
     // The panel hangs from that label, so that it only covers the map.
     if haul.is_home() { ringing(haul) }
@@ -155,15 +153,12 @@ fn haul_screen(app: App) {
     ui.canvas(width: :fixed(side_view.columns), (edit frame) => side_view.draw(edit frame, haul))
     ui.column(width: :fill, () => {
       status(haul)
-      fact("Errands", "f fetch  c chock  t tie or untie", false)
+      fact("Errands", words.errand_keys, false)
     })
   })
 
   ui.column(height: :fixed(2), () => message(app))
-  ui.label(
-    "←↓↑→ hjkl walk  Enter heave  b back  Space lift/lay  z x angle  w wedge  r rope",
-    style: muted,
-  )
+  ui.label(words.action_keys, style: muted)
 }
 
 fn status(haul: Haul) {
@@ -174,7 +169,7 @@ fn status(haul: Haul) {
   )
   fact("Slope", words.hold(haul), haul.is_loose())
   next_heave = words.next_heave(haul)
-  fact("Heave", next_heave, next_heave != "ready")
+  fact("Heave", next_heave.text, next_heave is not :ready)
   fact("Hands", hands(haul), false)
   fact(
     "Spare",
@@ -198,27 +193,25 @@ fn fact(name: Str, value: Str, needs_care: Bool) {
 }
 
 fn message(app: App) {
+  haul = app.game().haul
   if app.playback is not none {
-    ui.label("On your way. You needn't wait to press the next key.", style: muted)
+    ui.label(words.walking, style: muted)
   } else if app.game().warning is some(warning) {
     ui.label(words.warning(warning.forecast), style: alarm)
-    ui.label("Let it go?  y yes  n no", style: alarm)
+    ui.label(words.warning_keys, style: alarm)
   } else if app.refusal is some(refused) and words.refusal(refused) is some(reason) {
     ui.label(reason, style: caution)
-  } else if app.game().haul.is_running() {
+  } else if haul.is_running() {
     ui.label(words.running, style: alarm)
-    ui.label(words.advice(app.game().haul))
-  } else if app.game().haul.is_cracked {
-    ui.label("The bell has cracked, and the founder isn't speaking to you.", style: alarm)
-    ui.label("u take it back  R start over", style: alarm)
-  } else if app.game().haul.is_home() {
-    ui.label("The bell is home!  n next village  R start over", style: strong)
+    ui.label(words.advice(haul))
+  } else if haul.is_cracked {
+    ui.label(words.cracked, style: alarm)
+    ui.label(words.cracked_keys, style: alarm)
+  } else if haul.is_home() {
+    ui.label(words.home, style: strong)
   } else if not app.trees.is_empty() {
-    ui.label(
-      "Which tree? Press its digit to tie or untie there. Any other key cancels.",
-      style: strong,
-    )
+    ui.label(words.which_tree, style: strong)
   } else {
-    ui.text(words.advice(app.game().haul))
+    ui.text(words.advice(haul))
   }
 }

@@ -1,7 +1,7 @@
 // What the game says to the player.
 import ./app { KeyRefusal }
 import ./errand { ErrandRefusal, max_minutes }
-import ./game { Forecast, Game, Stop }
+import ./game { Forecast, Stop }
 import ./haul { Haul, Obstacle, Refusal, rope_length }
 
 pub const story = """
@@ -34,6 +34,32 @@ pub const help = """
   Carts Θ  block the way, and knock loose logs off the road.
   Par earns ♪♪♪, and half as long again earns ♪♪. Time passes only when you act.
   """
+
+// The keys that each page lists.
+pub const menu_keys = "↑ ↓ choose  Enter haul  ? help  q quit"
+pub const help_keys = "Press any key to go back."
+pub const game_keys = "u undo  U redo  ? help  q menu"
+pub const errand_keys = "f fetch  c chock  t tie or untie"
+
+pub const action_keys =
+  "←↓↑→ hjkl walk  Enter heave  b back  Space lift/lay  z x angle  w wedge  r rope"
+
+// The messages below the side view.
+pub const walking = "On your way. You needn't wait to press the next key."
+pub const which_tree = "Which tree? Press its digit to tie or untie there. Any other key cancels."
+pub const warning_keys = "Let it go?  y yes  n no"
+pub const running = "It's running away!"
+pub const cracked = "The bell has cracked, and the founder isn't speaking to you."
+pub const cracked_keys = "u take it back  R start over"
+pub const home = "The bell is home!  n next village  R start over"
+
+pub fn too_small(columns: Int, rows: Int) -> Text {
+  "The village needs {columns} columns and {rows} rows. Enlarge the window, or press q to quit."
+}
+
+pub fn time_taken(haul: Haul) -> Text {
+  "Home in {haul.minutes} minutes, against a par of {haul.village.par}."
+}
 
 pub fn peals(minutes: Int, par: Int) -> Str {
   if minutes <= par { "♪♪♪" } else if 2 * minutes <= 3 * par { "♪♪" } else { "♪" }
@@ -82,8 +108,6 @@ table errand_refusal(reason: ErrandRefusal) -> Str {
   :hands_full       => "A log lies where the wedge goes, and your hands are full. Lay yours down."
   :too_long         => too_long
 }
-
-pub const running = "It's running away!"
 
 table stop_words(stop: Stop) -> Str {
   :level    => "come to rest"
@@ -137,19 +161,30 @@ pub fn advice(haul: Haul) -> Str {
 }
 
 // What would come of a heave now.
-pub fn next_heave(haul: Haul) -> Str {
-  var trial = Game.of(haul)
-  trial.request(:heave(:forward)) catch reason {
+pub table NextHeave | text: Str {
+  ready             | "ready"
+  lets_it_run       | "would let it run"
+  blocked           | "blocked"
+  grounded          | "aground"
+  needs_a_log       | "needs a log in front"
+  needs_more_logs   | "needs to back off for more logs"
+  rope_at_its_end   | "the rope is at its end"
+  running           | "it's running"
+  over              | "all done"
+}
+
+pub fn next_heave(haul: Haul) -> NextHeave {
+  after = haul.after(:heave(:forward)) catch reason {
     return match reason {
-      :blocked(_) => "blocked"
-      :grounded => "aground"
-      :needs_a_log => "needs a log in front"
-      :needs_more_logs => "needs to back off for more logs"
-      :rope_at_its_end => "the rope is at its end"
-      :running => "it's running"
-      else => "all done"
+      :blocked(_) => :blocked
+      :grounded => :grounded
+      :needs_a_log => :needs_a_log
+      :needs_more_logs => :needs_more_logs
+      :rope_at_its_end => :rope_at_its_end
+      :running => :running
+      else => :over
     }
   }
 
-  if trial.warning is none { "ready" } else { "would let it run" }
+  if after.is_released_since(haul) { :lets_it_run } else { :ready }
 }
