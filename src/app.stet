@@ -1,7 +1,7 @@
 // Which page is showing, and what each key does there.
 import extra/tui { Key }
 import ./errand { Errand, ErrandRefusal, numbered_trees }
-import ./game { Change, Game, NothingToRedo }
+import ./game { Game, NothingToRedo, Undone }
 import ./grid { Cell }
 import ./haul { Action, Haul, Refusal }
 import ./playback { Playback }
@@ -76,27 +76,37 @@ spec fn heeds_warning(before: Game, is_in_sight: Bool, key: Key, after: Game) ->
   }
 }
 
-// What a key may do to the hauls that are waiting to be put back. Only undo adds one, which is the
-// haul that it took away, and only redo takes one. Any other key forgets them all if it changes the
-// haul or leaves something to undo, and otherwise forgets nothing. A y counts as a redo only if it
-// answers U's own warning. A new change keeps just the warning that was accepted for it, and leaves
-// the earlier changes alone.
-spec fn tends_redo(before: Game, key: Key, after: Game) -> Bool {
+// What a key may do to one village's history: the changes that stand, those that are waiting to be
+// put back, and the warning that each had. A y counts as a redo only if it answers U's own warning.
+spec fn keeps_history(before: Game, key: Key, after: Game) -> Bool {
   is_redo = if before.warning is some(warning) { warning.is_for_redo } else { key is :char('U') }
   if after.warning is some(raised) and raised.is_for_redo != is_redo { return false }
   if identical(after.haul, before.haul) and identical(after.past, before.past) {
+    // A key that does nothing forgets nothing.
     identical(after.undone, before.undone)
   } else if key is :char('u') | :backspace {
-    before.past.last() is some(last)
-      and identical(after.undone, before.undone + [Change { ..last, haul: before.haul }])
+    is_one_undo(from: before, to: after)
   } else if is_redo {
-    after.past.last() is some(last)
-      and identical(after.undone + [Change { ..last, haul: after.haul }], before.undone)
+    // A redo is an undo in reverse.
+    is_one_undo(from: after, to: before)
   } else {
-    after.undone.is_empty()
-      and after.past.last()?.warned_of == before.warning?.forecast
-      and every i in 0..after.past.size - 1 { identical(some(after.past[i]), before.past.get(i)) }
+    is_new_change(before, after)
   }
+}
+
+// One more change is waiting to be put back. It has the haul that was taken away, and the warning
+// that the last change had.
+spec fn is_one_undo(from: Game, to: Game) -> Bool {
+  from.past.last() is some(last)
+    and identical(to.undone, from.undone + [Undone { after: from.haul, warned_of: last.warned_of }])
+}
+
+// All that was waiting is forgotten. The new change keeps just the warning that was accepted for
+// it, and the earlier ones are left alone.
+spec fn is_new_change(before: Game, after: Game) -> Bool {
+  after.undone.is_empty()
+    and after.past.last()?.warned_of == before.warning?.forecast
+    and every i in 0..after.past.size - 1 { identical(some(after.past[i]), before.past.get(i)) }
 }
 
 table action_for(key: Key) -> Action? {
@@ -142,7 +152,7 @@ pub fn App.press(edit self, key: Key) {
   // **Nothing stale is put back,** and each village keeps its own redo.
   claim every i in 0..@visits.size {
     spec before = (old @visits)[i].game
-    tends_redo(before, key, @visits[i].game)
+    keeps_history(before, key, @visits[i].game)
       and (i == old @selected or identical(@visits[i].game, before))
   }
 
@@ -243,7 +253,7 @@ fn App.press_in_haul(edit self, key: Key) {
 
   claim every i in 0..@visits.size {
     spec before = (old @visits)[i].game
-    tends_redo(before, key, @visits[i].game)
+    keeps_history(before, key, @visits[i].game)
       and (i == old @selected or identical(@visits[i].game, before))
   }
 

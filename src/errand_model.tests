@@ -1,7 +1,7 @@
 // Compares errands, in random play, with a slow model that's written from NOTES.md. The model finds
 // its own way by the marks on the plan, and can only ask the game for ordinary actions.
 import ./errand { Errand, ErrandRefusal }
-import ./game { Change, Game }
+import ./game { Game, Undone }
 import ./grid { Cell, Side }
 import ./haul { Action, Haul }
 import ./village { Village }
@@ -200,7 +200,7 @@ fn compare(before: Game, errand: Errand) -> Outcome {
   } else {
     undone.undo()
     expect undone.haul == before.haul and undone.past == before.past and undone.warning is none
-    expect undone.undone == [Change { haul: game.haul }]
+    expect undone.undone == [Undone { after: game.haul }]
   }
 
   outcome

@@ -8,51 +8,60 @@ import ./village { Village }
 // `after` is what the haul will become if the player answers yes.
 pub data Warning { after: Haul, forecast: Forecast, is_for_redo: Bool = false }
 
-// An action, an errand or a start over. `haul` is where undoing or redoing it leads. It keeps the
-// forecast of any warning that it had, since a haul doesn't show how far the sledge has run.
-pub data Change { haul: Haul, warned_of: Forecast? = none }
+// A change that stands: an action, an errand or a start over. It keeps the forecast of any warning
+// that it had, since a haul doesn't show how far the sledge has run.
+pub data Done { before: Haul, warned_of: Forecast? = none }
+
+// A change that undo took back. `after` is the haul as undo found it, perhaps part way through a
+// run.
+pub data Undone { after: Haul, warned_of: Forecast? = none }
 
 pub data NothingToRedo {}
 
 pub type Game {
   pub readonly haul: Haul,
   pub readonly warning: Warning? = none,
-  // Each change that was made, with the haul before it.
-  pub readonly past: List<Change> = [],
-  // Each change that can still be put back, with the haul as undo found it.
-  pub readonly undone: List<Change> = [],
+  // Undo takes the last of `past`, and redo the last of `undone`.
+  pub readonly past: List<Done> = [],
+  pub readonly undone: List<Undone> = [],
 }
   // Nothing moves while a warning waits, and undo never sets the sledge running.
   claim if @warning is not none { not terms.is_running(@haul) }
-  claim every change in @past { not terms.is_running(change.haul) }
+  claim every change in @past { not terms.is_running(change.before) }
 
-  // A run is always the latest thing that was done, so there's nothing to put back after one.
-  claim if terms.is_running(@haul) { @undone.is_empty() }
-  claim every i in 1..@undone.size { not terms.is_running(@undone[i].haul) }
+  // A run is always the latest thing that was done, so it can be undone, and there's nothing to put
+  // back after one.
+  claim if terms.is_running(@haul) { not @past.is_empty() and @undone.is_empty() }
+  claim every i in 1..@undone.size { not terms.is_running(@undone[i].after) }
 
   // **Every change that let the sledge go has a warning to give again.**
   claim every i in 0..@past.size {
     @past[i].warned_of is not none
-      or terms.is_harmless(@past[i].haul, @past.get(i + 1)?.haul else @haul)
+      or terms.is_harmless(@past[i].before, @past.get(i + 1)?.before else @haul)
   }
 
   claim every i in 0..@undone.size {
     @undone[i].warned_of is not none
-      or terms.is_harmless(@undone.get(i + 1)?.haul else @haul, @undone[i].haul)
+      or terms.is_harmless(@undone.get(i + 1)?.after else @haul, @undone[i].after)
   }
 
   // A redo's warning is about the very change that it would put back.
   claim if @warning is some(warning) and warning.is_for_redo {
-    identical(@undone.last(), some(Change { haul: warning.after, warned_of: warning.forecast }))
+    identical(@undone.last(), some(Undone { after: warning.after, warned_of: warning.forecast }))
   }
 
   // **Nothing comes from another village.**
   claim every method { identical(@haul.village, (old @haul).village) }
-  claim every other in @past { identical(other.haul.village, @haul.village) }
-  claim every other in @undone { identical(other.haul.village, @haul.village) }
+  claim every other in @past { identical(other.before.village, @haul.village) }
+  claim every other in @undone { identical(other.after.village, @haul.village) }
   claim if @warning is some(warning) { identical(warning.after.village, @haul.village) }
 
-pub fn Game.of(haul: Haul) -> Game { Game { haul } }
+pub fn Game.of(haul: Haul) -> Game {
+  require not haul.is_running()
+
+  Game { haul }
+}
+
 pub fn Game.new(village: Village) -> Game { Game.of(Haul.new(village)) }
 
 // The action is tried on a copy, so every way of letting the sledge go is caught: pulling a wedge,
@@ -94,7 +103,7 @@ pub fn Game.send_on(edit self, errand: Errand) -> List<Step> {
   claim if succeeds {
     identical(
       @past,
-      if result.is_empty() { old @past } else { old @past + [Change { haul: old @haul }] },
+      if result.is_empty() { old @past } else { old @past + [Done { before: old @haul }] },
     )
   }
 
@@ -133,11 +142,11 @@ pub fn Game.run(edit self) {
 
 // Takes back the last action or errand, along with any run that followed it.
 pub fn Game.undo(edit self) {
-  claim identical(@haul, (old @past).last()?.haul else old @haul) and @warning is none
+  claim identical(@haul, (old @past).last()?.before else old @haul) and @warning is none
 
   @warning = none
-  Change { haul, warned_of } = @past.pop() else return
-  @undone.push(Change { haul: replace(edit @haul, haul), warned_of })
+  Done { before, warned_of } = @past.pop() else return
+  @undone.push(Undone { after: replace(edit @haul, before), warned_of })
 }
 
 // Puts back what undo last took away, or first repeats its warning if it had one.
@@ -145,7 +154,7 @@ pub fn Game.redo(edit self) {
   claim fails == (old @undone).is_empty()
   claim if fails { identical(self, old self) }
   claim if succeeds {
-    identical(some(@warning?.after else @haul), (old @undone).last()?.haul)
+    identical(some(@warning?.after else @haul), (old @undone).last()?.after)
   }
 
   // It warns just when the player was warned, and of the same thing.
@@ -154,7 +163,7 @@ pub fn Game.redo(edit self) {
   change = @undone.last() else fail NothingToRedo {}
   @warning = none
   if change.warned_of is some(first) {
-    @warning = Warning { after: change.haul, forecast: first, is_for_redo: true }
+    @warning = Warning { after: change.after, forecast: first, is_for_redo: true }
   } else {
     @put_back()
   }
@@ -164,14 +173,8 @@ pub fn Game.redo(edit self) {
 pub fn Game.start_over(edit self) {
   claim terms.downhill(@haul) is none and @warning is none
 
-  @warning = none
-  @undone.clear()
-  before = replace(edit @haul, Haul.new(@haul.village.value))
-  if not before.is_running() {
-    @past.push(Change { haul: before })
-  } else if edit @past.last() is some(change) {
-    change.warned_of = none
-  }
+  if @haul.is_running() { @undo() }
+  @do_anew(Haul.new(@haul.village.value))
 }
 
 fn Game.do_anew(edit self, take after: Haul, warned_of: Forecast? = none) {
@@ -181,14 +184,14 @@ fn Game.do_anew(edit self, take after: Haul, warned_of: Forecast? = none) {
 
   @warning = none
   @undone.clear()
-  @past.push(Change { haul: replace(edit @haul, after), warned_of })
+  @past.push(Done { before: replace(edit @haul, after), warned_of })
 }
 
 fn Game.put_back(edit self) {
   proved require @warning is none and not @undone.is_empty()
 
-  Change { haul, warned_of } = @undone.pop() else panic("there's something to put back")
-  @past.push(Change { haul: replace(edit @haul, haul), warned_of })
+  Undone { after, warned_of } = @undone.pop() else panic("there's something to put back")
+  @past.push(Done { before: replace(edit @haul, after), warned_of })
 }
 
 // **Redo puts back exactly what undo took away.** The whole game is as it was, with all else that

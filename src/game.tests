@@ -82,7 +82,7 @@ test "yes lets the sledge go, and undo brings it back" {
   game.confirm()
   game.run()
   expect game.haul.sledge.bell().cell == at(3, 1) and game.warning is none
-  ran = Change { haul: game.haul, warned_of: Forecast { cells: 3, stop: :grounded } }
+  ran = Undone { after: game.haul, warned_of: Forecast { cells: 3, stop: :grounded } }
   game.undo()
   expect game == Game { ..before, undone: [ran] }
 }

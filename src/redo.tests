@@ -177,7 +177,7 @@ fn runaway_undone() -> Game {
 
 test "yes to a redo's warning keeps what else is waiting" {
   var game = runaway_undone()
-  waiting = copy game.undone[0].haul
+  waiting = copy game.undone[0].after
   game.redo()
   game.confirm()
   game.redo()
