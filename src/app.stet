@@ -246,6 +246,8 @@ fn App.press_in_haul(edit self, key: Key) {
   proved require @page is :haul and @trees.is_empty() and @playback is none
   proved require @refusal is none
 
+  // These repeat the claims of `press`, and App's own about refusals, as steps toward proving them.
+  // Without them the prover has to take every key on every page at once, and gives up.
   claim @visits.size == old @visits.size
   claim every i in 0..@visits.size {
     heeds_warning((old @visits)[i].game, not old @is_warning_unseen, key, @visits[i].game)
