@@ -24,12 +24,15 @@ pub type ErrandRefusal =
 // One of an errand's actions, and the haul just before it.
 pub data Step { before: Haul, action: Action }
 
-// How an errand goes. If it ends at an action that needs a warning, `warning` is what that action
-// would make of `end`.
-pub data Trip { steps: List<Step>, end: Haul, warning: Haul? = none }
+// How an errand goes. If it ends at an action that needs a warning, `stops_short_of` is what that
+// action would make of `end`.
+pub data Trip { steps: List<Step>, end: Haul, stops_short_of: Haul? = none }
 
-// The next place to go to, and what to do there.
-data Task { cell: Cell, action: Action, is_last: Bool = false }
+// What an errand needs next. Choosing it takes no account of how the player will get anywhere.
+type Task =
+  | go_to(List<Cell>)  // Walk toward the nearest of these.
+  | act(Action)
+  | finish_with(Action)
 
 // Works out the whole errand before any of it is done, so that it can be refused whole.
 pub fn plan(start: Haul, errand: Errand) -> Trip {
@@ -38,10 +41,10 @@ pub fn plan(start: Haul, errand: Errand) -> Trip {
   }
 
   claim if succeeds { result.end.minutes <= start.minutes + 300 }
-  claim if succeeds and result.warning is some(after) { terms.is_loose(after) }
+  claim if succeeds and result.stops_short_of is some(after) { terms.is_loose(after) }
   claim if succeeds {
     identical(result.end.village, start.village)
-      and if result.warning is some(after) { identical(after.village, start.village) }
+      and if result.stops_short_of is some(after) { identical(after.village, start.village) }
   }
 
   claim if terms.is_over(start) or terms.is_running(start) { fails }
@@ -54,20 +57,17 @@ pub fn plan(start: Haul, errand: Errand) -> Trip {
     invariant identical(end.village, start.village)
 
     // The task is chosen afresh each time, since carts knock logs about.
-    task = next_task(end, errand, ruled_out)
-    has_arrived = end.player == task.cell
-    next_action = if has_arrived {
-      task.action
-    } else {
-      step_toward(end, task.cell, edit ruled_out)
+    task = next_task(end, errand)
+    action = match task {
+      :go_to(goals) => step_toward(end, goals, edit ruled_out)
+      :act(here) | :finish_with(here) => here
     }
 
-    action = next_action else continue
     after = end.after(action)
-    if after.is_released_since(end) { return Trip { steps, end, warning: after } }
+    if after.is_released_since(end) { return Trip { steps, end, stops_short_of: after } }
     if after.minutes - start.minutes > max_minutes { fail ErrandRefusal.too_long }
     steps.push(Step { before: replace(edit end, after), action })
-    if has_arrived and task.is_last { return Trip { steps, end } }
+    if task is :finish_with(_) { return Trip { steps, end } }
   }
 }
 
@@ -79,14 +79,24 @@ pub fn numbered_trees(haul: Haul) -> List<Cell> {
   trees.first_items(9)
 }
 
-// Returns none, and rules the step out, if it's into a cart that isn't worth waiting for.
-fn step_toward(haul: Haul, goal: Cell, edit ruled_out: RuledOut) -> Action? {
-  side = route.first_step(haul, goal, ruled_out)
-  next = haul.player.step(side)
-  if not haul.has_cart(next) { return :walk(side) }
-  if comes_free(haul, next) { return :wait }
-  ruled_out.add((haul.player, next))
-  none
+// ---- Getting there
+
+// Walks or waits. A step into a cart that isn't worth waiting for is ruled out for the rest of the
+// errand, and then both the goal and the way are chosen again.
+fn step_toward(haul: Haul, goals: [Cell], edit ruled_out: RuledOut) -> Action {
+  loop {
+    goal = route.nearest(haul, goals, ruled_out) else fail why_unreachable(haul, goals)
+    side = route.first_step(haul, goal, ruled_out)
+    next = haul.player.step(side)
+    if not haul.has_cart(next) { return :walk(side) }
+    if comes_free(haul, next) { return :wait }
+    ruled_out.add((haul.player, next))
+  }
+}
+
+// If there's a way once no step is ruled out, it's only a cart that bars it.
+fn why_unreachable(haul: Haul, goals: [Cell]) -> ErrandRefusal {
+  if route.nearest(haul, goals) is none { :no_way_there } else { :cart_shut_in }
 }
 
 // The wait is tried on a copy, since the player may be the very thing that shuts the cart in.
@@ -102,23 +112,21 @@ fn comes_free(haul: Haul, cell: Cell) -> Bool {
   false
 }
 
-fn nearest(haul: Haul, cells: [Cell], ruled_out: RuledOut) -> Cell {
-  if route.nearest(haul, cells, ruled_out) is some(cell) { return cell }
-  fail if route.nearest(haul, cells) is none {
-    ErrandRefusal.no_way_there
-  } else {
-    ErrandRefusal.cart_shut_in
+// ---- Choosing the next task
+
+fn next_task(haul: Haul, errand: Errand) -> Task {
+  match errand {
+    :fetch if not haul.is_carrying => task_to_lift_log(haul)
+    :fetch if haul.has_enough_rollers() => task_to_lay_log(haul)
+    :fetch => task_to_jack_up(haul)
+    :chock => task_to_chock(haul)
+    :rope(tree) => task_at_tree(haul, tree)
   }
 }
 
-fn next_task(haul: Haul, errand: Errand, ruled_out: RuledOut) -> Task {
-  match errand {
-    :fetch if not haul.is_carrying => lift_spare_log(haul, ruled_out)
-    :fetch if haul.has_enough_rollers() => lay_on_bare_dot(haul, ruled_out)
-    :fetch => jack_up(haul, ruled_out)
-    :chock => chock(haul, ruled_out)
-    :rope(tree) => tie_or_untie(haul, tree, ruled_out)
-  }
+// This task if the player is on one of these cells, and otherwise going to one.
+fn once_at(haul: Haul, take cells: List<Cell>, take task: Task) -> Task {
+  if cells.has(haul.player) { task } else { :go_to(cells) }
 }
 
 fn dots(haul: Haul) -> List<Cell> { haul.course().map(stretch => stretch.cell) }
@@ -129,7 +137,7 @@ fn holding_log(haul: Haul) -> Cell? {
   if haul.obstacle(way) == :log_end_on { haul.sledge.next_cell(way) } else { none }
 }
 
-fn lift_spare_log(haul: Haul, ruled_out: RuledOut) -> Task {
+fn task_to_lift_log(haul: Haul) -> Task {
   (dotted, holding) = (dots(haul), holding_log(haul))
   free = haul.logs.map(log => log.cell).filter(cell => holding != cell)
   off_dots = free.filter(cell => not dotted.has(cell))
@@ -137,42 +145,41 @@ fn lift_spare_log(haul: Haul, ruled_out: RuledOut) -> Task {
   // Logs on the dots are no use to a sledge that's aground.
   spare = if off_dots.is_empty() and not haul.has_enough_rollers() { free } else { off_dots }
   if spare.is_empty() { fail ErrandRefusal.no_spare_log }
-  Task { cell: nearest(haul, spare, ruled_out), action: :lift_or_lay }
+  once_at(haul, spare, :act(:lift_or_lay))
 }
 
-fn lay_on_bare_dot(haul: Haul, ruled_out: RuledOut) -> Task {
+fn task_to_lay_log(haul: Haul) -> Task {
   dot = dots(haul).first_where(cell => haul.log_at(cell) is none)
     else fail ErrandRefusal.no_bare_dot
-  Task { cell: nearest(haul, [dot], ruled_out), action: :lift_or_lay, is_last: true }
+  once_at(haul, [dot], :finish_with(:lift_or_lay))
 }
 
-fn jack_up(haul: Haul, ruled_out: RuledOut) -> Task {
+fn task_to_jack_up(haul: Haul) -> Task {
+  if route.sides.first_where(side => haul.sledge.covers(haul.player.step(side))) is some(inward) {
+    return :finish_with(:walk(inward))
+  }
+
   parts = haul.sledge.track.last_items(length)
-  beside = parts.flat_map(part => route.sides.map(side => part.cell.step(side)))
-  cell = nearest(haul, beside, ruled_out)
-  inward = route.sides.first_where(side => haul.sledge.covers(cell.step(side)))
-    else panic("the cell is beside the sledge")
-  Task { cell, action: :walk(inward), is_last: true }
+  :go_to(parts.flat_map(part => route.sides.map(side => part.cell.step(side))))
 }
 
-fn chock(haul: Haul, ruled_out: RuledOut) -> Task {
+fn task_to_chock(haul: Haul) -> Task {
   way = haul.downhill() else fail ErrandRefusal.no_pull
   below = haul.sledge.next_cell(way) else fail ErrandRefusal.no_way_there
   if not haul.wedges.has(below) and haul.spare_wedges() == 0 {
     if haul.wedges.is_empty() { fail Refusal.no_wedge_left }
-    return Task { cell: nearest(haul, haul.wedges, ruled_out), action: :wedge }
+    return once_at(haul, haul.wedges, :act(:wedge))
   }
 
-  cell = nearest(haul, [below], ruled_out)
-  if haul.log_at(cell) is none { return Task { cell, action: :wedge, is_last: true } }
-
-  // Until the player gets there, a cart may still knock the log away.
-  if haul.is_carrying and haul.player == cell { fail ErrandRefusal.hands_full }
-  Task { cell, action: :lift_or_lay }
+  // A log there only matters on arrival, since a cart may still knock it away.
+  if haul.player != below { return :go_to([below]) }
+  if haul.log_at(below) is none { return :finish_with(:wedge) }
+  if haul.is_carrying { fail ErrandRefusal.hands_full }
+  :act(:lift_or_lay)
 }
 
-fn tie_or_untie(haul: Haul, tree: Cell, ruled_out: RuledOut) -> Task {
+fn task_at_tree(haul: Haul, tree: Cell) -> Task {
   // From a cell between two trees, the action could take the other one.
   cells = tree.around().filter(cell => haul.tree_at_hand(cell) == tree)
-  Task { cell: nearest(haul, cells, ruled_out), action: :rope, is_last: true }
+  once_at(haul, cells, :finish_with(:rope))
 }

@@ -83,12 +83,14 @@ test "f fetches until no log is spare, and each u takes back a whole errand" {
 test "a sledge that's aground is jacked up, or warned about if it would run" {
   stranded = haul_after(["@.......", ".B>>>>>>"], "E")
   warned = plan(stranded, :fetch)
-  expect warned.does("lj ll") and warned.warning == warned.end.after(:walk(:east))
+  expect warned.does("lj ll") and warned.stops_short_of == warned.end.after(:walk(:east))
 
   var wedged = copy stranded
   play(edit wedged, "llllllljw")
   jacked = plan(wedged, :fetch)
-  expect jacked.does("khhhhj l") and jacked.end.has_enough_rollers() and jacked.warning is none
+  expect jacked.does("khhhhj l")
+    and jacked.end.has_enough_rollers()
+    and jacked.stops_short_of is none
 }
 
 test "a sledge that's aground takes the nearest log on the dots, but only if no other is spare" {
@@ -204,7 +206,7 @@ test "a rope is tied from a tree's corner, and untied unless it's the last restr
   expect tied.does("lllr") and tied.end.ropes == [at(4, 1)]
   expect plan(tied.end, errand).end.ropes.is_empty()
   warned = plan(tied.end.after(:heave(:forward)), errand)
-  expect warned.does("") and warned.warning == warned.end.after(:rope)
+  expect warned.does("") and warned.stops_short_of == warned.end.after(:rope)
 }
 
 test "between two trees, it's the chosen one that's tied or untied" {
@@ -318,7 +320,7 @@ test "chocking stops short of taking away the wedge or the log that's the last r
     each((".B>>>.", "jwkE", :wedge), (".B>>o.", "jxxkE", :lift_or_lay))
 
   trip = plan(haul_after(["....@.", row], keys), :chock)
-  expect trip.does("j") and trip.warning == trip.end.after(last)
+  expect trip.does("j") and trip.stops_short_of == trip.end.after(last)
 }
 
 test "f stops short of jacking up an unheld sledge, and n leaves the player there" {

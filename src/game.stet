@@ -111,7 +111,7 @@ pub fn Game.send_on(edit self, errand: Errand) -> List<Step> {
 
   trip = plan(@haul, errand)
   if not trip.steps.is_empty() { @do_anew(trip.end) }
-  @warning = trip.warning.map(after => warning_of(after))
+  @warning = trip.stops_short_of.map(after => warning_of(after))
   trip.steps
 }
 
