@@ -3,31 +3,31 @@ import extra/tui { Frame, Style }
 import ./grid { Cell, Heading }
 import ./haul { Haul }
 import ./log { Angle }
+import ./palette { Shade }
 import ./village { Ground, Village, height, width }
 
-// Two columns of text, and their colors out of the terminal's 256. A terminal with only 16 shows
-// the nearest that it has, so the shades are chosen for ink and paper to differ even then.
-pub data Tile { text: Str, ink: u8, paper: u8 }
+// Two columns of text, and their colors.
+pub data Tile { text: Str, ink: Shade, paper: Shade }
 
 pub fn Tile.style(self) -> Style {
-  Style { color: :numbered(@ink), background: :numbered(@paper), bold: true }
+  Style { color: @ink.color(), background: @paper.color(), bold: true }
 }
 
 pub table ground_tile(ground: Ground) -> Tile {
-  :lane        => Tile { text: "  ", ink: 95, paper: 179 }
-  :road        => Tile { text: "::", ink: 245, paper: 248 }
-  :grass       => Tile { text: ", ", ink: 71, paper: 65 }
-  :mud         => Tile { text: "~~", ink: 137, paper: 58 }
-  :tower_floor => Tile { text: "++", ink: 166, paper: 230 }
-  :falls_east  => Tile { text: "> ", ink: 94, paper: 173 }
-  :falls_south => Tile { text: "v ", ink: 94, paper: 173 }
-  :falls_west  => Tile { text: "< ", ink: 94, paper: 173 }
-  :falls_north => Tile { text: "^ ", ink: 94, paper: 173 }
-  :house       => Tile { text: "▒▒", ink: 130, paper: 88 }
-  :church      => Tile { text: "▓▓", ink: 248, paper: 240 }
-  :hedge       => Tile { text: "▚▚", ink: 28, paper: 234 }
-  :water       => Tile { text: "≈≈", ink: 117, paper: 26 }
-  :tree        => Tile { text: "♣♣", ink: 192, paper: 22 }
+  :lane        => Tile { text: "  ", ink: :bark, paper: :sand }
+  :road        => Tile { text: "::", ink: :gray, paper: :light_gray }
+  :grass       => Tile { text: ", ", ink: :fern, paper: :moss }
+  :mud         => Tile { text: "~~", ink: :brown, paper: :olive }
+  :tower_floor => Tile { text: "++", ink: :orange, paper: :cream }
+  :falls_east  => Tile { text: "> ", ink: :umber, paper: :clay }
+  :falls_south => Tile { text: "v ", ink: :umber, paper: :clay }
+  :falls_west  => Tile { text: "< ", ink: :umber, paper: :clay }
+  :falls_north => Tile { text: "^ ", ink: :umber, paper: :clay }
+  :house       => Tile { text: "▒▒", ink: :rust, paper: :maroon }
+  :church      => Tile { text: "▓▓", ink: :light_gray, paper: :dark_gray }
+  :hedge       => Tile { text: "▚▚", ink: :leaf, paper: :soot }
+  :water       => Tile { text: "≈≈", ink: :sky, paper: :blue }
+  :tree        => Tile { text: "♣♣", ink: :lime, paper: :forest }
 }
 
 table arrow(heading: Heading) -> Str {
@@ -48,9 +48,6 @@ table log_text(angle: Angle) -> Str {
   :falling => "\u{2572}"
 }
 
-const timber = 16
-const bronze = 220
-
 pub fn draw(edit frame: Frame, haul: Haul) {
   for y in 0..height {
     for x in 0..width {
@@ -59,17 +56,17 @@ pub fn draw(edit frame: Frame, haul: Haul) {
   }
 
   for tree in haul.ropes { draw_rope(edit frame, haul, tree) }
-  for stretch in haul.course() { put_on_ground(edit frame, haul, stretch.cell, "·", 16) }
+  for stretch in haul.course() { put_on_ground(edit frame, haul, stretch.cell, "·", :black) }
   for log in haul.logs {
-    put(edit frame, log.cell, Tile { text: "{log_text(log.angle)} ", ink: 231, paper: 95 })
+    put(edit frame, log.cell, Tile { text: "{log_text(log.angle)} ", ink: :white, paper: :bark })
   }
 
   for wedge in haul.wedges {
-    put(edit frame, wedge, Tile { text: "◢ ", ink: 231, paper: 160 })
+    put(edit frame, wedge, Tile { text: "◢ ", ink: :white, paper: :scarlet })
   }
 
   for cart in haul.carts {
-    put(edit frame, cart.cell, Tile { text: "Θ{arrow(cart.heading)}", ink: 231, paper: 54 })
+    put(edit frame, cart.cell, Tile { text: "Θ{arrow(cart.heading)}", ink: :white, paper: :purple })
   }
 
   draw_sledge(edit frame, haul)
@@ -79,7 +76,7 @@ pub fn draw(edit frame: Frame, haul: Haul) {
 // A digit takes a tree's first column, so the second still shows whether it's tied.
 pub fn draw_numbers(edit frame: Frame, trees: [Cell]) {
   for index, tree in trees {
-    put(edit frame, tree, Tile { text: "{index + 1}", ink: 16, paper: 231 })
+    put(edit frame, tree, Tile { text: "{index + 1}", ink: :black, paper: :white })
   }
 }
 
@@ -89,12 +86,12 @@ fn draw_rope(edit frame: Frame, haul: Haul, tree: Cell) {
   for step in 1..steps {
     cell = Cell { x: between(tree.x, bell.x, step, steps), y: between(tree.y, bell.y, step, steps) }
 
-    // In 16 colors white is lost on pale ground, and this pale pink turns magenta.
+    // In 16 colors white is lost on pale ground, and pink isn't.
     is_pale = haul.village.ground(cell) is :lane | :road | :tower_floor
-    put_on_ground(edit frame, haul, cell, "∞∞", if is_pale { 225 } else { 231 })
+    put_on_ground(edit frame, haul, cell, "∞∞", if is_pale { :pink } else { :white })
   }
 
-  put(edit frame, tree, Tile { text: "♣§", ink: 231, paper: 22 })
+  put(edit frame, tree, Tile { text: "♣§", ink: :white, paper: :forest })
 }
 
 // The nearest whole number to `step` out of `steps` of the way.
@@ -104,17 +101,21 @@ fn between(from: Int, to: Int, step: Int, steps: Int) -> Int {
 
 fn draw_sledge(edit frame: Frame, haul: Haul) {
   nose = haul.sledge.nose()
-  put(edit frame, haul.sledge.tail().cell, Tile { text: "▪▪", ink: 180, paper: timber })
-  put(edit frame, haul.sledge.bell().cell, Tile { text: "▟▙", ink: bronze, paper: timber })
-  put(edit frame, nose.cell, Tile { text: "{arrow(nose.heading)} ", ink: 231, paper: timber })
+  put(edit frame, haul.sledge.tail().cell, Tile { text: "▪▪", ink: :tan, paper: :black })
+  put(edit frame, haul.sledge.bell().cell, Tile { text: "▟▙", ink: :bronze, paper: :black })
+  put(edit frame, nose.cell, Tile { text: "{arrow(nose.heading)} ", ink: :white, paper: :black })
 }
 
 // The player's second column shows the log that they're carrying, or else what's underfoot.
 fn draw_player(edit frame: Frame, haul: Haul) {
   if haul.is_carrying {
-    put(edit frame, haul.player, Tile { text: "@●", ink: 16, paper: 231 })
+    put(edit frame, haul.player, Tile { text: "@●", ink: :black, paper: :white })
   } else {
-    put(edit frame, haul.player, Tile { text: "@{underfoot(haul) else " "}", ink: 16, paper: 51 })
+    put(edit frame, haul.player, Tile {
+      text: "@{underfoot(haul) else " "}",
+      ink: :black,
+      paper: :aqua,
+    })
   }
 }
 
@@ -124,7 +125,7 @@ pub fn underfoot(haul: Haul) -> Str? {
   if haul.wedges.has(haul.player) { "◢" } else { none }
 }
 
-fn put_on_ground(edit frame: Frame, haul: Haul, cell: Cell, text: Str, ink: u8) {
+fn put_on_ground(edit frame: Frame, haul: Haul, cell: Cell, text: Str, ink: Shade) {
   put(edit frame, cell, Tile { text, ink, paper: ground_tile(haul.village.ground(cell)).paper })
 }
 

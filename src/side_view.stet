@@ -4,7 +4,8 @@ import extra/tui { Frame, Style }
 
 import ./haul { Haul }
 import ./map_view { ground_tile }
-import ./sledge { Stretch, length }
+import ./palette { Shade }
+import ./sledge { Stretch, Way, length }
 import ./village { Ground, pull_along }
 
 pub const columns = 36
@@ -20,19 +21,34 @@ const whole_bell: [Str; 3] = ["  ▄██▄  ", " ▐████▌ ", "▄�
 const cracked_bell: [Str; 3] = ["  ▄█ ▄  ", " ▐█▛▗█▌ ", "▄██▙ ██▄"]
 const founder: [Str; 3] = [" o \\", "/|\\ \\", "/ \\  \\"]
 
-const bronze = Style { color: :numbered(220) }
-const timber = Style { color: :numbered(137) }
-const roller = Style { color: :numbered(215), bold: true }
+const bell = Style { color: Shade.bronze.color() }
+const wood = Style { color: Shade.brown.color() }
+const roller = Style { color: Shade.apricot.color(), bold: true }
 const about_to_drop = Style { color: :red, bold: true }
+const wedge = Style { color: :red, bold: true }
+const rope = Style { color: Shade.sage.color() }
+const red_wall = Style { color: Shade.brick.color() }
+
+// One cell of ground seen edge on. A slope is drawn by the way that it pulls the sledge, so it's
+// level for one that points straight across it.
+table ground_strip(ground: Ground, pull: Way?) -> (Str, Shade) {
+  _            | some(:forward) => ("> > > ", :clay)
+  _            | some(:back)    => ("< < < ", :clay)
+  :road        | none           => ("::::::", :light_gray)
+  :mud         | none           => ("~~~~~~", :brown)
+  :grass       | none           => (`""""""`, :fern)
+  :tower_floor | none           => ("++++++", :cream)
+  _            | none           => ("▔▔▔▔▔▔", :tan)
+}
 
 pub fn draw(edit frame: Frame, haul: Haul) {
   sledge = haul.sledge
   for row, line in founder { frame.put(0, row + 1, line, Style {}) }
   for row, line in if haul.is_cracked { cracked_bell } else { whole_bell } {
-    frame.put(11, row, line, bronze)
+    frame.put(11, row, line, bell)
   }
 
-  frame.put(cell_columns, 3, "▀▀▀▀▀▀▀▀▀▀▀▀▀▀▀▀▀▘", timber)
+  frame.put(cell_columns, 3, "▀▀▀▀▀▀▀▀▀▀▀▀▀▀▀▀▀▘", wood)
   for slot, is_there in sledge.rollers {
     style = if slot == 0 { about_to_drop } else { roller }
     if is_there {
@@ -63,42 +79,28 @@ pub fn draw(edit frame: Frame, haul: Haul) {
 fn draw_cell(edit frame: Frame, haul: Haul, place: Int, stretch: Stretch, is_wall: Bool) {
   column = place * cell_columns
   ground = haul.village.ground(stretch.cell)
-  (text, color) = match pull_along(ground, stretch.heading) {
-    some(:forward) => ("> > > ", 173)
-    some(:back) => ("< < < ", 173)
-    none if ground is :road => ("::::::", 248)
-    none if ground is :mud => ("~~~~~~", 137)
-    none if ground is :grass => ("\"\"\"\"\"\"", 71)
-    none if ground is :tower_floor => ("++++++", 230)
-    none => ("▔▔▔▔▔▔", 180)
-  }
-
-  frame.put(column, ground_row, text, Style { color: :numbered(u8(color)) })
+  (text, shade) = ground_strip(ground, pull_along(ground, stretch.heading))
+  frame.put(column, ground_row, text, Style { color: shade.color() })
   is_behind = place == 0
   if is_wall {
     (shape, style) = wall_look(ground)
     for row in 1..=log_row { frame.put(column, row, shape, style) }
   } else if haul.log_at(stretch.cell) is not none {
-    frame.put(if is_behind { column + slot_columns } else { column }, log_row, " ● ", timber)
+    frame.put(if is_behind { column + slot_columns } else { column }, log_row, " ● ", wood)
   } else if haul.wedges.has(stretch.cell) {
-    frame.put(column, log_row, if is_behind { "    █◣" } else { "◢█" }, about_to_drop)
+    frame.put(column, log_row, if is_behind { "    █◣" } else { "◢█" }, wedge)
   }
 }
 
 // The red wall is a house, or a gap between two corners that the sledge can't get through.
 fn wall_look(ground: Ground) -> (Text, Style) {
-  if ground is :house or not ground.is_solid { return ("▒▒▒▒▒▒", Style { color: :numbered(131) }) }
+  if ground is :house or not ground.is_solid { return ("▒▒▒▒▒▒", red_wall) }
   tile = ground_tile(ground)
   (tile.text.repeat(3), tile.style())
 }
 
 // A rope is drawn on the side that it pulls from.
 fn draw_ropes(edit frame: Frame, haul: Haul) {
-  if haul.is_roped(:forward) {
-    frame.put(0, 0, "♣────────────", Style { color: :numbered(151) })
-  }
-
-  if haul.is_roped(:back) {
-    frame.put(17, 0, "───────────────♣", Style { color: :numbered(151) })
-  }
+  if haul.is_roped(:forward) { frame.put(0, 0, "♣────────────", rope) }
+  if haul.is_roped(:back) { frame.put(17, 0, "───────────────♣", rope) }
 }

@@ -2,6 +2,7 @@
 import extra/tui { Color, Frame, Run, Style }
 import ./haul { Haul }
 import ./map_view
+import ./palette { Shade }
 import ./scenes { haul_on, play }
 import ./side_view
 import ./village { Ground, height, width }
@@ -15,6 +16,11 @@ fn hue(color: Color) -> Color {
   _ = screen.push(tui.format_runs([Run { text: "x", style: Style { color } }], :ansi16))
   shown = screen.row(0)[0].style.color
   if shown is :numbered(number) { hues[number % 8] } else { shown }
+}
+
+test "each shade turns into the color that the palette says" {
+  shade = each(Shade.all)
+  expect hue(shade.color()) == shade.in_sixteen
 }
 
 data Look { mark: Char, ink: Color, paper: Color }

@@ -4,6 +4,7 @@ import extra/tui { Style }
 import ./app { App, Visit }
 import ./haul { Haul }
 import ./map_view
+import ./palette { Shade }
 import ./side_view
 import ./village
 import ./words
@@ -19,12 +20,11 @@ const swing_beat = 600ms
 // keys that arrive together, and a longer one could lose a prompt answer.
 pub const next_frame = 1us
 
-const muted = Style { color: :numbered(246) }
+const muted = Style { color: Shade.ash.color() }
 const strong = Style { bold: true }
-const alarm = Style { color: :numbered(231), background: :numbered(124), bold: true }
+const alarm = Style { color: Shade.white.color(), background: Shade.crimson.color(), bold: true }
 const caution = Style { color: :yellow, bold: true }
-
-const bronze = Style { color: :numbered(220), bold: true }
+const festive = Style { color: Shade.bronze.color(), bold: true }
 
 const title_picture = """
                 ▄██▄
@@ -82,7 +82,7 @@ fn menu_screen(app: App) {
     ui.label("B R I N G I N G   H O M E   T H E   B E L L", style: strong, align: :center)
     ui.row(() => {
       ui.spacer()
-      ui.text(title_picture, style: bronze, width: :fixed(37))
+      ui.text(title_picture, style: festive, width: :fixed(37))
       ui.spacer()
     })
 
@@ -123,12 +123,12 @@ fn ringing(haul: Haul) {
   _ = ui.every("swing", swing_beat)
   ui.overlay(:below, () => ui.panel("{haul.village.name} has its bell", padding: (3, 1), () => {
     for line in swings[ui.elapsed().ms() / swing_beat.ms() % 2] {
-      ui.label(line, style: bronze, align: :center)
+      ui.label(line, style: festive, align: :center)
     }
 
     ui.label("")
     ui.label(words.time_taken(haul))
-    ui.label(words.peals(haul.minutes, haul.village.par), style: bronze, align: :center)
+    ui.label(words.peals(haul.minutes, haul.village.par), style: festive, align: :center)
   }))
 }
 
