@@ -35,7 +35,7 @@ None.
 ### Slopes and warnings
 - A runaway has no momentum. It stops on the level, at a wedge or an end-on log, when a rope takes hold or when it's short of rollers.
 - A wedge doesn't follow the sledge, so a climb needs a rope. A descent can be made by letting it run onto a wedge.
-- A rope passes over anything between the bell and its tree. It holds only if the next cell would take the bell further from that tree.
+- A rope passes over anything between the bell and its tree.
 - The warning also comes before heaving onto a slope unheld or past the tree that holds it, and before jacking up an unheld sledge. On level ground a wedge or a rope is no restraint, so it comes away without one.
 - An ordinary action's warning takes a y that's typed ahead, and so does U's. An errand's has to be drawn first, so neither the key that cuts the walk short nor any that arrive with it can answer.
 
@@ -62,5 +62,5 @@ None.
 - In a window that's too small the game stands still, since a warning could be out of sight.
 - On the map a carried log hides what's underfoot, so the status shows that instead.
 - The side view gives the church, hedges, water and trees the shapes and colors that they have on the map. The map's edge is a hedge there, and a gap between two corners is a house's red wall.
-- Where marks have to show in 16 colors, bold or bright doesn't count as a different color. Lanes don't share the houses' background there.
+- In 16 colors, bold or bright isn't enough to set a mark apart from its background, and lanes don't share the houses' background.
 - Esc is never joined to a quick key after it, so Alt and a letter count as Esc and then that letter. Keys with Ctrl aren't the game's, and neither finish a walk nor cancel t.

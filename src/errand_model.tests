@@ -1,5 +1,6 @@
-// Compares errands, in random play, with a slow model that's written from NOTES.md. The model finds
-// its own way by the marks on the plan, and can only ask the game for ordinary actions.
+// Compares errands, in random play, with a slow model that's written from README.md and NOTES.md.
+// The model finds its own way by the marks on the plan, and can only ask the game for ordinary
+// actions.
 import ./errand { Errand, ErrandRefusal }
 import ./game { Game, Undone }
 import ./grid { Cell, Side }

@@ -1,5 +1,6 @@
-// What the words in the rules mean, for the claims to use. These go by NOTES.md and the marks on a
-// plan. They repeat some of the code on purpose: if they called it, one slip would change both.
+// What the words in the rules mean, for the claims to use. These go by README.md, NOTES.md and the
+// marks on a plan. They repeat some of the code on purpose: if they called it, one slip would
+// change both.
 import ./errand { Step }
 import ./grid { Cell, Heading }
 import ./haul { Action, Haul, Refusal }

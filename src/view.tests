@@ -4,6 +4,23 @@ import ./sitting {
 }
 import ./village { Village }
 
+test "the first game in README.md goes as shown" {
+  var sitting = sit_down()
+  screen = sitting.play("EEEE")
+  expect screen.contains(" 6 min, par 150")
+  expect screen.lines()[15..20] == [
+    `             ▄██▄                     Rollers 2 under it, 2 needed`,
+    ` o \        ▐████▌                    Slope   no pull either way`,
+    `/|\ \      ▄██████▄                   Heave   needs a log in front`,
+    `/ \  \▀▀▀▀▀▀▀▀▀▀▀▀▀▀▀▀▀▘              Hands   empty`,
+    `      (o)   (o)                       Spare   0 wedges, 0 ropes`,
+  ]
+
+  expect sitting.play("f").contains(" 17 min") and sitting.screen().contains("Heave   ready")
+  expect sitting.play("EEfEEEEfzEEfEEfxEEEEfEEfEE")
+    .contains("Home in 137 minutes, against a par of 150.")
+}
+
 // ---- The map
 
 test "Enter heaves, and a roller drops out behind" {
